@@ -1,0 +1,15 @@
+# Notes
+
+## Open questions
+- **What are "forbidden neighbors"?** SPEC.md doesn't say who forbids them. Here they are the pairs that the tester lists, and also any pair that would merge into one character and so spoil the count. The second kind can be turned off.
+- **Does a weight belong to a range, or to each code point in it?** Here it belongs to the whole range, so that 20,000 ideographs don't drown 26 letters.
+- **Must a cluster be one visible character?** Here it needn't be. "ch" counts as one character if it's supplied as a cluster, though Unicode counts two.
+- **May the chosen byte boundary fall between two code points of a cluster?** The tester chooses.
+
+## Rules that always hold
+1. My text has exactly the bytes, code units and characters that I asked for.
+2. It's valid Unicode, made only of code points from my ranges and of my clusters, each one whole.
+3. Forbidden neighbors never touch.
+4. If I choose a byte boundary, cutting the text there cuts a character in two.
+5. I'm told that my targets are impossible when no text can meet them, and only then.
+6. A refusal leaves my random generator as it was.
