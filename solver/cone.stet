@@ -1,0 +1,72 @@
+// A quick test that rules out amounts whose proportions no mixture has, such as five bytes for each
+// character when no character takes more than four.
+import arrays
+import ./amount { Amount }
+
+// These are i128s because a wall's entries are products of three sizes.
+type Vector = [i128; 4]
+
+// Each wall is a vector whose dot product with every part, and so with every sum, is at least 0.
+pub type Cone { walls: List<Vector> }
+
+const axes: List<Vector> = [[1, 0, 0, 0], [0, 1, 0, 0], [0, 0, 1, 0], [0, 0, 0, 1]]
+
+pub fn Cone.around(parts: [Amount]) -> Cone {
+  rays = parts.map(part => vector(part))
+
+  // Three rays fix a wall. The axes stand in for rays if the parts span fewer than four dimensions.
+  corners = rays + axes
+  var walls = Set<Vector>()
+  for i in 0..corners.size {
+    for j in 0..i {
+      for k in 0..j {
+        normal = perpendicular(corners[i], corners[j], corners[k])
+        for wall in [normal, arrays.map(normal, entry => -entry)] {
+          if rays.all(ray => dot(wall, ray) >= 0) { _ = walls.add(in_lowest_terms(wall)) }
+        }
+      }
+    }
+  }
+
+  Cone { walls: walls.keys() }
+}
+
+// This is true of every sum of the parts, and of some other amounts too.
+pub fn Cone.has(self, amount: Amount) -> Bool {
+  point = vector(amount)
+  @walls.all(wall => dot(wall, point) >= 0)
+}
+
+fn vector(amount: Amount) -> Vector {
+  [amount.bytes, amount.code_units, amount.characters, amount.lead]
+}
+
+fn dot(a: Vector, b: Vector) -> i128 { a[0] * b[0] + a[1] * b[1] + a[2] * b[2] + a[3] * b[3] }
+
+// The cross product in four dimensions.
+fn perpendicular(a: Vector, b: Vector, c: Vector) -> Vector {
+  [
+    minor(a, b, c, 1, 2, 3),
+    -minor(a, b, c, 0, 2, 3),
+    minor(a, b, c, 0, 1, 3),
+    -minor(a, b, c, 0, 1, 2),
+  ]
+}
+
+// The determinant of columns i, j and k of the rows a, b and c.
+fn minor(a: Vector, b: Vector, c: Vector, i: Int, j: Int, k: Int) -> i128 {
+  a[i] * (b[j] * c[k] - b[k] * c[j])
+    - a[j] * (b[i] * c[k] - b[k] * c[i])
+    + a[k] * (b[i] * c[j] - b[j] * c[i])
+}
+
+fn in_lowest_terms(wall: Vector) -> Vector {
+  divisor = gcd(gcd(wall[0], wall[1]), gcd(wall[2], wall[3]))
+  if divisor == 0 { wall } else { arrays.map(wall, entry => entry / divisor) }
+}
+
+fn gcd(a: i128, b: i128) -> i128 {
+  var divisor = a.abs(), rest = b.abs()
+  while rest > 0 { (divisor, rest) = (rest, divisor % rest) }
+  divisor
+}
