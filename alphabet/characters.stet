@@ -1,0 +1,49 @@
+// Ranges and clusters, which are how a tester names characters.
+import /solver/amount { Amount }
+
+// A range includes both of its ends, and each code point in it is a character, apart from the
+// surrogates. A cluster is one character, however many code points it has.
+pub type Characters = range(Char, Char) | cluster(Text)
+
+const first_surrogate = 0xd800
+const after_surrogates = 0xe000
+
+// The first code point of each width in UTF-8, and the first one after the surrogates.
+const width_starts = [0x80, 0x800, after_surrogates, 0x1_0000]
+
+pub fn Characters.is_empty(self) -> Bool {
+  match self {
+    :range(first, last) => first > last
+    :cluster(text) => text.is_empty()
+  }
+}
+
+pub fn Characters.first(self) -> Text {
+  match self {
+    :range(first, _) => "{first}"
+    :cluster(text) => text
+  }
+}
+
+// Splits a range into runs that each have one width and no surrogates. A run also begins at each of
+// `starts`. A cluster is left whole.
+pub fn Characters.runs(self, starts: [Int]) -> List<Characters> {
+  :range(first, last) = self else return [self]
+  var runs = List<Characters>(), run_first = first
+  for code in (starts + width_starts).sorted() {
+    if Int(run_first) < code <= Int(last) and Char.of(u32(code)) is some(next) {
+      end = if code == after_surrogates { first_surrogate } else { code }
+      runs.push(:range(run_first, char_at(end - 1)))
+      run_first = next
+    }
+  }
+
+  runs.push(:range(run_first, last))
+  runs
+}
+
+pub fn char_at(code: Int) -> Char { Char.of(u32(code)) else panic("a run has no surrogates") }
+
+pub fn size_of_character(character: Str) -> Amount {
+  Amount { bytes: character.size, code_units: character.utf16_size(), characters: 1 }
+}

@@ -1,0 +1,31 @@
+// A kind is a group of characters that can stand in for one another. A text is planned as a list of
+// kinds, and its characters are picked last.
+import random { Rng }
+import /solver/amount { Amount }
+import ./characters { Characters, char_at }
+
+pub type Kind {
+  pub readonly size: Amount,
+  pub readonly weight: F64 = 0.0,
+  members: List<Member> = [],
+}
+
+// `weight_before` is the total weight of the earlier members.
+data Member { run: Characters, weight_before: F64 }
+
+pub fn Kind.new(size: Amount) -> Kind { Kind { size } }
+
+pub fn Kind.add(edit self, take run: Characters, weight: F64) {
+  @members.push(Member { run, weight_before: @weight })
+  @weight += weight
+}
+
+// Picks one of the kind's characters by weight, and appends it to `text`.
+pub fn Kind.write(self, edit text: Text, edit rng: Rng) {
+  point = rng.float() * @weight
+  at = @members.partition_point(member => member.weight_before <= point) - 1
+  match @members[at].run {
+    :range(first, last) => text.push_char(char_at(rng.between(Int(first), Int(last))))
+    :cluster(cluster) => text.add(cluster)
+  }
+}
