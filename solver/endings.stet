@@ -1,0 +1,117 @@
+// Works out, for each state of a graph, every budget that a walk from there can spend exactly.
+//
+// There are far too many to list, so they are kept in families. A family is the cost of one short
+// walk, plus any sum of the loops that pass through its states. The search goes backward from the
+// ends, one edge at a time, and drops each walk whose family lies inside one that's already known.
+// It would be right without any loops, but it's they that let it stop after a few edges.
+import ./amount { Amount }
+import ./graph { Edge, Graph }
+import ./pool { Pool, SumsId }
+
+// One state's families, as the costs of the short walks for each set of loops.
+type Families = Map<SumsId, List<Amount>>
+
+pub type Endings { pool: Pool, families: List<Families> }
+
+// The result only knows of the budgets that fit in `limit`.
+pub fn Endings.of(graph: Graph, limit: Amount) -> Endings {
+  var search = Search.new(graph, limit)
+  while not search.run(graph) {}
+  Endings { pool: take search.pool, families: take search.families }
+}
+
+pub fn Endings.can_spend(self, state: Int, budget: Amount) -> Bool {
+  @families[state].any((loops, costs) => costs.any(cost => @pool.has(loops, budget.minus(cost))))
+}
+
+type Search {
+  limit: Amount,
+  pool: Pool,
+  backward_edges: List<List<Edge>>,
+  loop_costs: List<Set<Amount>>,
+  families: List<Families> = [],
+}
+
+// A walk from `state` to an end. Its trail is the same walk with every loop cut out, listed from
+// the end, and serves to find new loops.
+data Walk { state: Int, cost: Amount, loops: SumsId, trail: List<Stop> }
+data Stop { state: Int, cost_to_end: Amount }
+
+fn Search.new(graph: Graph, limit: Amount) -> Search {
+  var backward_edges = List.filled(graph.states.size, List<Edge>())
+  var loop_costs = List.filled(graph.states.size, Set<Amount>())
+  for at, state in graph.states {
+    for edge in state.edges {
+      backward_edges[edge.to].push(Edge { cost: edge.cost, to: at })
+      if edge.to == at { _ = loop_costs[at].add(edge.cost) }
+    }
+  }
+
+  Search { limit, pool: Pool.new(limit), backward_edges, loop_costs }
+}
+
+// Returns false if it found new loops. It then has to run again, so that the shortest walks get
+// them too.
+fn Search.run(edit self, graph: Graph) -> Bool {
+  loops_at = @loop_costs.map(costs => @pool.sums_of(costs.keys()))
+  loop_count = @loop_count()
+  @families = List.filled(graph.states.size, Families())
+
+  var walks = List<Walk>()
+  for state in 0..graph.states.size {
+    if not graph.states[state].can_end { continue }
+    end = Stop { state, cost_to_end: Amount {} }
+    _ = @add_family(state, Amount {}, loops_at[state])
+    walks.push(Walk { state, cost: Amount {}, loops: loops_at[state], trail: [end] })
+  }
+
+  while not walks.is_empty() {
+    walks = @lengthen(walks, loops_at)
+    if @loop_count() > loop_count { return false }
+  }
+
+  true
+}
+
+fn Search.loop_count(self) -> Int { @loop_costs.sum(costs => costs.size) }
+
+// Puts one more edge before each walk in every way, and returns the walks that start new families.
+fn Search.lengthen(edit self, walks: [Walk], loops_at: [SumsId]) -> List<Walk> {
+  var longer = List<Walk>()
+  for walk in walks {
+    for edge in copy @backward_edges[walk.state] {
+      cost = walk.cost.plus(edge.cost)
+      if not cost.fits_in(@limit) { continue }
+      loops = @pool.combined(walk.loops, loops_at[edge.to])
+      if @add_family(edge.to, cost, loops) {
+        longer.push(Walk { state: edge.to, cost, loops, trail: @follow(walk.trail, edge, loops) })
+      }
+    }
+  }
+
+  longer
+}
+
+// Returns false, and adds nothing, if a known family already includes this one.
+fn Search.add_family(edit self, state: Int, cost: Amount, loops: SumsId) -> Bool {
+  for known_loops, known_costs in @families[state] {
+    if not @pool.includes(known_loops, loops) { continue }
+    if known_costs.any(known => @pool.has(known_loops, cost.minus(known))) { return false }
+  }
+
+  @families[state].get_or_insert(loops, []).push(cost)
+  true
+}
+
+// Adds an edge to a trail. If that closes a loop, the loop is cut out, and is recorded unless
+// `known_loops` can already make its cost.
+fn Search.follow(edit self, trail: [Stop], edge: Edge, known_loops: SumsId) -> List<Stop> {
+  next = Stop { state: edge.to, cost_to_end: trail[trail.size - 1].cost_to_end.plus(edge.cost) }
+  at = trail.find_where(stop => stop.state == edge.to) else return trail + [next]
+  cost = next.cost_to_end.minus(trail[at].cost_to_end)
+  if not @pool.has(known_loops, cost) {
+    for stop in trail[at..] { _ = @loop_costs[stop.state].add(cost) }
+  }
+
+  trail[..=at]
+}

@@ -1,0 +1,32 @@
+// Small generated graphs, and a plain way to list what their walks cost.
+import ./amount { Amount }
+import ./graph { Edge, Graph, State }
+
+pub const state_count = 4
+pub const limit = Amount { bytes: 24, characters: 10 }
+
+pub type StateIndex = Int where 0 <= it < state_count
+pub type Width = Int where 1 <= it <= 4
+pub data Sketch { edges: List<(StateIndex, Width, StateIndex)>, can_end: [Bool; state_count] }
+
+pub fn Sketch.graph(self) -> Graph {
+  var states = @can_end.map(can_end => State { edges: [], can_end })
+  for (start, bytes, to) in @edges {
+    states[start].edges.push(Edge { cost: Amount { bytes, characters: 1 }, to })
+  }
+
+  Graph { states }
+}
+
+// The cost of every walk from `start` to an end, up to the limit.
+pub fn walk_costs(graph: Graph, start: Int) -> Set<Amount> {
+  var costs = Set<Amount>(), seen = Set<(Int, Amount)>()
+  var waiting: List<(Int, Amount)> = [(start, Amount {})]
+  while waiting.pop() is some((state, cost)) {
+    if not cost.fits_in(limit) or not seen.add((state, cost)) { continue }
+    if graph.states[state].can_end { _ = costs.add(cost) }
+    for edge in graph.states[state].edges { waiting.push((edge.to, cost.plus(edge.cost))) }
+  }
+
+  costs
+}
