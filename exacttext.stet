@@ -12,12 +12,6 @@ import ./alphabet/alphabet as alphabets
 import ./alphabet/characters
 import ./drawing/plan
 import ./drawing/target as targets
-import ./alphabet/kind
-import ./solver/amount
-
-pub type Amount = amount.Amount
-
-pub type Kind = kind.Kind
 
 // `:range(first, last)` or `:cluster(text)`.
 pub type Characters = characters.Characters

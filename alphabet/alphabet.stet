@@ -3,7 +3,10 @@ import /solver/amount { Amount }
 import ./characters { Characters, size_of_character }
 import ./kind { Kind }
 
-pub type Alphabet { pub readonly kinds: List<Kind> }
+pub type Alphabet { kinds: List<Kind> }
+
+// This isn't a method, so that the package's users don't see it.
+pub fn kinds_of(alphabet: Alphabet) -> [Kind] { alphabet.kinds }
 
 // Each case has a position in the list that was given, counting from 0.
 pub type InvalidAlphabet = empty_source(Int)

@@ -1,6 +1,7 @@
 // Works out which mixtures can finish on a target, and draws among them.
 import random { Rng }
-import /alphabet/alphabet { Alphabet }
+import /alphabet/alphabet { Alphabet, kinds_of }
+import /alphabet/kind { Kind }
 import /solver/amount { Amount }
 import /solver/sums { Sums }
 import ./target { Target }
@@ -17,19 +18,20 @@ pub Refusal is Shown {
 }
 
 // A plan only exists for a target that can be met, so drawing from one can't fail.
-pub type Plan { alphabet: Alphabet, target: Target, sums: Sums }
+pub type Plan { kinds: List<Kind>, target: Target, sums: Sums }
 
-pub fn Plan.new(take alphabet: Alphabet, target: Target) -> Plan fails Refusal {
+pub fn Plan.new(alphabet: Alphabet, target: Target) -> Plan fails Refusal {
   if not target.has_size() { fail :no_size }
-  sums = Sums.of(alphabet.kinds.map(kind => target.cost(kind.size)), target.budget())
+  kinds = kinds_of(alphabet)
+  sums = Sums.of(kinds.map(kind => target.cost(kind.size)), target.budget())
   if not sums.has(target.budget()) { fail :impossible }
-  Plan { alphabet, target, sums }
+  Plan { kinds, target, sums }
 }
 
 pub fn Plan.draw(self, edit rng: Rng) -> Text {
   var text = "", budget = @target.budget()
   while not budget.is_zero() {
-    kind = @alphabet.kinds[@next_kind(budget, edit rng)]
+    kind = @kinds[@next_kind(budget, edit rng)]
     kind.write(edit text, edit rng)
     budget = budget.minus(@target.cost(kind.size))
   }
@@ -39,10 +41,10 @@ pub fn Plan.draw(self, edit rng: Rng) -> Text {
 
 // Picks by weight among the kinds after which the rest of the budget can be spent exactly.
 fn Plan.next_kind(self, budget: Amount, edit rng: Rng) -> Int {
-  var weights = @alphabet.kinds.map(kind => kind.weight)
+  var weights = @kinds.map(kind => kind.weight)
   loop {
     kind = rng.weighted(weights) else panic("a draw always has a way to finish")
-    if @sums.has(budget.minus(@target.cost(@alphabet.kinds[kind].size))) { return kind }
+    if @sums.has(budget.minus(@target.cost(@kinds[kind].size))) { return kind }
     weights[kind] = 0.0
   }
 }

@@ -5,17 +5,17 @@ import /solver/amount { Amount }
 // anything.
 pub data Target { bytes: Size? = none, code_units: Size? = none, characters: Size? = none }
 
-pub fn Target.has_size(self) -> Bool {
+internal fn Target.has_size(self) -> Bool {
   @bytes is not none or @code_units is not none or @characters is not none
 }
 
 // What the costs of a text's characters have to add up to.
-pub fn Target.budget(self) -> Amount {
+internal fn Target.budget(self) -> Amount {
   Amount { bytes: @bytes else 0, code_units: @code_units else 0, characters: @characters else 0 }
 }
 
 // A character costs nothing in a measure that has no target.
-pub fn Target.cost(self, size: Amount) -> Amount {
+internal fn Target.cost(self, size: Amount) -> Amount {
   Amount {
     bytes: if @bytes is none { 0 } else { size.bytes },
     code_units: if @code_units is none { 0 } else { size.code_units },
