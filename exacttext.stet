@@ -10,11 +10,15 @@ pub module
 import random { Rng }
 import ./alphabet/alphabet as alphabets
 import ./alphabet/characters
+import ./alphabet/rules
 import ./drawing/plan
 import ./drawing/target as targets
 
 // `:range(first, last)` or `:cluster(text)`.
 pub type Characters = characters.Characters
+
+// `:never_touch(a, b)` or `:never_before(a, b)`, where a and b are Characters.
+pub type Rule = rules.Rule
 
 // What to draw from. Make one with `Alphabet.new`, and use it for any number of targets.
 pub type Alphabet = alphabets.Alphabet

@@ -2,6 +2,7 @@
 import /solver/amount { Amount }
 import ./characters { Characters, size_of_character }
 import ./kind { Kind }
+import ./rules { Roles, Rule, pairs_of, role_changes }
 
 pub type Alphabet { kinds: List<Kind> }
 
@@ -9,34 +10,58 @@ pub type Alphabet { kinds: List<Kind> }
 pub fn kinds_of(alphabet: Alphabet) -> [Kind] { alphabet.kinds }
 
 // Each case has a position in the list that was given, counting from 0.
-pub type InvalidAlphabet = empty_source(Int)
+pub type InvalidAlphabet = empty_source(Int) | backward_rule(Int) | unknown_cluster(Int)
 
 pub InvalidAlphabet is Shown {
   fn text(self) -> Text {
     match self {
       :empty_source(at) => "source {at} is a backward range or an empty cluster"
+      :backward_rule(at) => "rule {at} has a backward range"
+      :unknown_cluster(at) => "rule {at} names a cluster that no source supplies"
     }
   }
 }
 
 // Each source comes with its weight. A range's weight is shared evenly among its code points, and a
 // weight of 0 leaves the source out.
-pub fn Alphabet.new(sources: [(Characters, Size)]) -> Alphabet fails InvalidAlphabet {
+pub fn Alphabet.new(sources: [(Characters, Size)], forbidden: [Rule] = []) -> Alphabet
+    fails InvalidAlphabet {
   if sources.find_where(((source, _)) => source.is_empty()) is some(at) { fail :empty_source(at) }
+  check_rules(forbidden, sources)
 
-  var kinds = Map<Amount, Kind>()
+  pairs = forbidden.flat_map(rule => pairs_of(rule))
+  starts = role_changes(pairs)
+  var kinds = Map<(Amount, Roles), Kind>()
   for (source, weight) in sources {
     if weight == 0 { continue }
-    runs = source.runs([])
+    runs = source.runs(starts)
     count = runs.sum(run => character_count(run))
     for run in runs {
       size = size_of_character(run.first())
+      roles = Roles.of(run.first(), pairs)
       share = F64(character_count(run)) / F64(count)
-      kinds.get_or_insert(size, Kind.new(size)).add(run, F64(weight) * share)
+      kinds.get_or_insert((size, roles), Kind.new(size, roles)).add(run, F64(weight) * share)
     }
   }
 
   Alphabet { kinds: kinds.values() }
+}
+
+// A rule that can match nothing is refused, since the tester would believe that it protects them.
+fn check_rules(forbidden: [Rule], sources: [(Characters, Size)]) fails InvalidAlphabet {
+  for at, rule in forbidden {
+    pair = pairs_of(rule)[0]
+    for half in [pair.left, pair.right] {
+      match half {
+        :range(_, _) => if half.is_empty() { fail :backward_rule(at) }
+        :cluster(text) => if not is_supplied(text, sources) { fail :unknown_cluster(at) }
+      }
+    }
+  }
+}
+
+fn is_supplied(character: Str, sources: [(Characters, Size)]) -> Bool {
+  sources.any(((source, _)) => source.has(character))
 }
 
 fn character_count(run: Characters) -> Int {

@@ -11,23 +11,30 @@ const after_surrogates = 0xe000
 // The first code point of each width in UTF-8, and the first one after the surrogates.
 const width_starts = [0x80, 0x800, after_surrogates, 0x1_0000]
 
-pub fn Characters.is_empty(self) -> Bool {
+internal fn Characters.is_empty(self) -> Bool {
   match self {
     :range(first, last) => first > last
     :cluster(text) => text.is_empty()
   }
 }
 
-pub fn Characters.first(self) -> Text {
+internal fn Characters.first(self) -> Text {
   match self {
     :range(first, _) => "{first}"
     :cluster(text) => text
   }
 }
 
+internal fn Characters.has(self, character: Str) -> Bool {
+  match self {
+    :range(first, last) => character.char_list() is [only] and first <= only <= last
+    :cluster(text) => text == character
+  }
+}
+
 // Splits a range into runs that each have one width and no surrogates. A run also begins at each of
 // `starts`. A cluster is left whole.
-pub fn Characters.runs(self, starts: [Int]) -> List<Characters> {
+internal fn Characters.runs(self, starts: [Int]) -> List<Characters> {
   :range(first, last) = self else return [self]
   var runs = List<Characters>(), run_first = first
   for code in (starts + width_starts).sorted() {

@@ -3,9 +3,11 @@
 import random { Rng }
 import /solver/amount { Amount }
 import ./characters { Characters, char_at }
+import ./rules { Roles }
 
 pub type Kind {
   pub readonly size: Amount,
+  pub readonly roles: Roles,
   pub readonly weight: F64 = 0.0,
   members: List<Member> = [],
 }
@@ -13,7 +15,7 @@ pub type Kind {
 // `weight_before` is the total weight of the earlier members.
 data Member { run: Characters, weight_before: F64 }
 
-pub fn Kind.new(size: Amount) -> Kind { Kind { size } }
+pub fn Kind.new(size: Amount, take roles: Roles) -> Kind { Kind { size, roles } }
 
 pub fn Kind.add(edit self, take run: Characters, weight: F64) {
   @members.push(Member { run, weight_before: @weight })

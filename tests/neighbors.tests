@@ -1,0 +1,51 @@
+import exacttext { Alphabet, Characters, Plan, Target }
+import random
+
+const letters = Characters.range('a', 'c')
+
+// The different texts that 300 draws give, in order.
+fn texts(alphabet: Alphabet, target: Target) -> List<Text> {
+  plan = Plan.new(alphabet, target)
+  var rng = random.new(1), seen = Set<Text>()
+  for _ in 0..300 { _ = seen.add(plan.draw(edit rng)) }
+  seen.keys().sorted()
+}
+
+test "never_before forbids one order, and never_touch both" {
+  alphabet = Alphabet.new(
+    [(letters, 1)],
+    [:never_before(:cluster("b"), :range('a', 'b')), :never_touch(:cluster("a"), :range('c', 'z'))],
+  )
+
+  expect texts(alphabet, Target { bytes: 2 }) == ["aa", "ab", "bc", "cb", "cc"]
+}
+
+test "a range in a rule matches the end of a cluster that touches" {
+  accented = "e\u{301}"
+  alphabet = Alphabet.new(
+    [(:cluster("-"), 1), (:cluster(accented), 1)],
+    [:never_touch(:cluster("-"), :range('a', 'z'))],
+  )
+
+  expect texts(alphabet, Target { bytes: 4, characters: 2 }) == ["{accented}-"]
+}
+
+test "a mixture with the right sizes is impossible if it can't be put in order" {
+  wide = Characters.cluster("é")
+  alphabet = Alphabet.new([(:cluster("a"), 99), (wide, 1)], [:never_touch(wide, wide)])
+  expect texts(alphabet, Target { bytes: 8, characters: 5 }) == ["éaéaé"]
+
+  n = each(2, 1_000_000_000)
+  expect Plan.new(alphabet, Target { bytes: 3 * n + 1, characters: 2 * n }) fails :impossible
+}
+
+test "a rule that can match nothing is refused" {
+  expect Alphabet.new(
+    [(letters, 1)],
+    [:never_touch(letters, :range('c', 'a'))],
+  ) fails :backward_rule(0)
+  expect Alphabet.new(
+    [(letters, 1)],
+    [:never_before(:cluster(each("ab", "d", "")), letters)],
+  ) fails :unknown_cluster(0)
+}
