@@ -2,7 +2,8 @@
 import /solver/amount { Amount }
 import ./characters { Characters, size_of_character }
 import ./kind { Kind }
-import ./rules { Roles, Rule, pairs_of, role_changes }
+import ./merging { Merger, merger_changes }
+import ./rules { Pair, Roles, Rule, pairs_of, pairs_that_spell, role_changes }
 
 pub type Alphabet { kinds: List<Kind> }
 
@@ -24,27 +25,43 @@ pub InvalidAlphabet is Shown {
 
 // Each source comes with its weight. A range's weight is shared evenly among its code points, and a
 // weight of 0 leaves the source out.
-pub fn Alphabet.new(sources: [(Characters, Size)], forbidden: [Rule] = []) -> Alphabet
-    fails InvalidAlphabet {
+//
+// Neighbors that would merge into one character, such as a letter and an accent, are kept apart
+// too. `may_merge` lets them touch, and they then still count as two.
+pub fn Alphabet.new(
+  sources: [(Characters, Size)],
+  forbidden: [Rule] = [],
+  may_merge: Bool = false,
+) -> Alphabet fails InvalidAlphabet {
   if sources.find_where(((source, _)) => source.is_empty()) is some(at) { fail :empty_source(at) }
   check_rules(forbidden, sources)
 
-  pairs = forbidden.flat_map(rule => pairs_of(rule))
+  used = sources.filter(((_, weight)) => weight > 0)
+  var pairs = forbidden.flat_map(rule => pairs_of(rule))
+  if may_merge { return Alphabet { kinds: sort_into_kinds(used, pairs, []) } }
+
+  for (source, _) in used {
+    pairs.append(pairs_that_spell(source, start => is_supplied(start, used)))
+  }
+
+  Alphabet { kinds: sort_into_kinds(used, pairs, Merger.all) }
+}
+
+fn sort_into_kinds(sources: [(Characters, Size)], pairs: [Pair], mergers: [Merger]) -> List<Kind> {
   starts = role_changes(pairs)
   var kinds = Map<(Amount, Roles), Kind>()
   for (source, weight) in sources {
-    if weight == 0 { continue }
-    runs = source.runs(starts)
+    runs = source.runs(starts + merger_changes(source, mergers))
     count = runs.sum(run => character_count(run))
     for run in runs {
       size = size_of_character(run.first())
-      roles = Roles.of(run.first(), pairs)
+      roles = Roles.of(run.first(), pairs, mergers)
       share = F64(character_count(run)) / F64(count)
       kinds.get_or_insert((size, roles), Kind.new(size, roles)).add(run, F64(weight) * share)
     }
   }
 
-  Alphabet { kinds: kinds.values() }
+  kinds.values()
 }
 
 // A rule that can match nothing is refused, since the tester would believe that it protects them.

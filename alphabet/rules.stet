@@ -1,5 +1,7 @@
 // Which characters may not be neighbors.
+import unicode
 import ./characters { Characters }
+import ./merging { Merger }
 
 // `never_before(a, b)` forbids a directly followed by b, and `never_touch` forbids both orders.
 //
@@ -16,15 +18,38 @@ pub fn pairs_of(rule: Rule) -> List<Pair> {
   }
 }
 
-// The numbers of the forbidden pairs in which a character is the left half, and the right half.
+// A cluster such as "ch" is several graphemes, so nothing in Unicode stops a "c" and an "h" from
+// spelling it by accident, and then being counted as one character. These pairs do.
+pub fn pairs_that_spell(source: Characters, is_supplied: fn(Str) -> Bool) -> List<Pair> {
+  :cluster(text) = source else return []
+  var pairs = List<Pair>(), at = 0
+  for grapheme in unicode.graphemes(text) {
+    next = grapheme.char_list()[0]
+    if is_supplied(text[..at]) {
+      pairs.push(Pair { left: :cluster(text[..at]), right: :range(next, next) })
+    }
+
+    at += grapheme.size
+  }
+
+  pairs
+}
+
+// The numbers of the pairs in which a character is the left half, and the right half. Mergers are
+// numbered after the forbidden pairs.
 pub data Roles { left_in: List<Int>, right_in: List<Int> }
 
-pub fn Roles.of(character: Str, pairs: [Pair]) -> Roles {
+pub fn Roles.of(character: Str, pairs: [Pair], mergers: [Merger]) -> Roles {
   chars = character.char_list()
   var roles = Roles { left_in: [], right_in: [] }
   for at, pair in pairs {
     if matches(pair.left, character, chars[chars.size - 1]) { roles.left_in.push(at) }
     if matches(pair.right, character, chars[0]) { roles.right_in.push(at) }
+  }
+
+  for at, merger in mergers {
+    if merger.has_left(character) { roles.left_in.push(pairs.size + at) }
+    if merger.has_right(character) { roles.right_in.push(pairs.size + at) }
   }
 
   roles

@@ -49,3 +49,21 @@ test "a rule that can match nothing is refused" {
     [:never_before(:cluster(each("ab", "d", "")), letters)],
   ) fails :unknown_cluster(0)
 }
+
+test "neighbors that would merge are kept apart, unless they may merge" {
+  sources: List<(Characters, Size)> = [(:cluster("\r"), 1), (:cluster("\n"), 1)]
+  target = Target { characters: 2 }
+  expect texts(Alphabet.new(sources), target) == ["\n\n", "\n\r", "\r\r"]
+  expect texts(Alphabet.new(sources, may_merge: true), target) == ["\n\n", "\n\r", "\r\n", "\r\r"]
+}
+
+test "half a flag never comes before a flag, which would split it" {
+  alphabet = Alphabet.new([(:cluster("🇯🇵"), 1), (:cluster("\u{1f1eb}"), 1)])
+  expect texts(alphabet, Target { bytes: 12 }) == ["🇯🇵\u{1f1eb}"]
+}
+
+test "a cluster isn't spelled by accident" {
+  alphabet = Alphabet.new([(:cluster("c"), 1), (:cluster("h"), 1), (:cluster("ch"), 1)])
+  expect texts(alphabet, Target { bytes: 2, characters: 2 }) == ["cc", "hc", "hh"]
+  expect texts(alphabet, Target { bytes: 2, characters: 1 }) == ["ch"]
+}
