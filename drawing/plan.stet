@@ -2,6 +2,7 @@
 import random { Rng }
 import /alphabet/alphabet { Alphabet, kinds_of }
 import /solver/endings { Endings }
+import /solver/pruning { pruned }
 import ./course { Course, Position }
 import ./target { Target }
 
@@ -22,7 +23,7 @@ pub type Plan { course: Course, endings: Endings }
 pub fn Plan.new(alphabet: Alphabet, target: Target) -> Plan fails Refusal {
   if not target.has_size() { fail :no_size }
   course = Course { kinds: kinds_of(alphabet), target }
-  endings = Endings.of(course.graph(), target.budget())
+  endings = Endings.of(pruned(course.graph()), target.budget())
   plan = Plan { course, endings }
   if not plan.can_finish(plan.course.start()) { fail :impossible }
   plan

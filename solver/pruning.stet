@@ -1,0 +1,81 @@
+// Drops the edges of a graph that no budget needs.
+//
+// Most rules on neighbors change nothing about which sizes can be reached, since some other
+// character of the same size is free of them. An edge can go if another has the same cost and leads
+// to a state that covers its own. That usually leaves just one state that matters.
+import ./amount { Amount }
+import ./graph { Edge, Graph, State }
+
+// The states that one state's edges lead to, for each cost.
+type Exits = Map<Amount, List<Int>>
+
+// Every state keeps its number, and can spend the same budgets as before.
+pub fn pruned(graph: Graph) -> Graph {
+  exits = graph.states.map(state => exits_of(state))
+  covers = covering(graph, exits)
+  var states = List<State>()
+  for at, state in graph.states {
+    var edges = List<Edge>()
+    for cost, choices in exits[at] {
+      for to in best_of(choices, covers) { edges.push(Edge { cost, to }) }
+    }
+
+    states.push(State { edges, can_end: state.can_end })
+  }
+
+  Graph { states }
+}
+
+fn exits_of(state: State) -> Exits {
+  var exits = Exits()
+  for edge in state.edges { exits.get_or_insert(edge.cost, []).push(edge.to) }
+  exits
+}
+
+// In the result, [a][b] says that a covers b: it can end if b can, and can answer each of b's edges
+// with one of the same cost to a state that covers that edge's. This is the simulation preorder.
+fn covering(graph: Graph, exits: [Exits]) -> List<List<Bool>> {
+  var covers = graph.states.map(a => graph.states.map(b => a.can_end or not b.can_end))
+  var has_changed = true
+  while has_changed {
+    has_changed = false
+    for a in 0..exits.size {
+      for b in 0..exits.size {
+        if covers[a][b] and not can_answer(exits[a], exits[b], covers) {
+          covers[a][b] = false
+          has_changed = true
+        }
+      }
+    }
+  }
+
+  covers
+}
+
+fn can_answer(ours: Exits, theirs: Exits, covers: [List<Bool>]) -> Bool {
+  theirs.all((cost, choices) => {
+    answers = ours.get(cost) else return false
+    choices.all(choice => answers.any(answer => covers[answer][choice]))
+  })
+}
+
+// The fewest states that cover all the choices. Of states that cover each other, the graph's first
+// is always the one that's used, so that the others drop out of every loop.
+fn best_of(choices: [Int], covers: [List<Bool>]) -> List<Int> {
+  var best = List<Int>()
+  for choice in choices {
+    if best.any(state => covers[state][choice]) { continue }
+    best.retain(state => not covers[choice][state])
+    best.push(first_equal(choice, covers))
+  }
+
+  best
+}
+
+fn first_equal(state: Int, covers: [List<Bool>]) -> Int {
+  for other in 0..state {
+    if covers[other][state] and covers[state][other] { return other }
+  }
+
+  state
+}
