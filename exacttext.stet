@@ -24,8 +24,11 @@ pub type Rule = rules.Rule
 pub type Alphabet = alphabets.Alphabet
 pub type InvalidAlphabet = alphabets.InvalidAlphabet
 
-// One or more of `bytes`, `code_units` and `characters`.
+// One or more of `bytes`, `code_units` and `characters`, and perhaps a `straddle`.
 pub type Target = targets.Target
+
+// `:code_point(boundary)` or `:character(boundary)`.
+pub type Straddle = targets.Straddle
 
 // For many texts of one size, call `Plan.new(alphabet, target)` once, and then `draw(edit rng)`.
 pub type Plan = plan.Plan

@@ -1,6 +1,6 @@
 // Sorts a tester's ranges and clusters into kinds.
 import /solver/amount { Amount }
-import ./characters { Characters, size_of_character }
+import ./characters { Characters, seams_of, size_of_character }
 import ./kind { Kind }
 import ./merging { Merger, merger_changes }
 import ./rules { Pair, Roles, Rule, pairs_of, pairs_that_spell, role_changes }
@@ -49,15 +49,17 @@ pub fn Alphabet.new(
 
 fn sort_into_kinds(sources: [(Characters, Size)], pairs: [Pair], mergers: [Merger]) -> List<Kind> {
   starts = role_changes(pairs)
-  var kinds = Map<(Amount, Roles), Kind>()
+  var kinds = Map<(Amount, List<Int>, Roles), Kind>()
   for (source, weight) in sources {
     runs = source.runs(starts + merger_changes(source, mergers))
     count = runs.sum(run => character_count(run))
     for run in runs {
       size = size_of_character(run.first())
+      seams = seams_of(run.first())
       roles = Roles.of(run.first(), pairs, mergers)
       share = F64(character_count(run)) / F64(count)
-      kinds.get_or_insert((size, roles), Kind.new(size, roles)).add(run, F64(weight) * share)
+      kinds.get_or_insert((size, seams, roles), Kind.new(size, seams, roles))
+        .add(run, F64(weight) * share)
     }
   }
 

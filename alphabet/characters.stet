@@ -54,3 +54,13 @@ pub fn char_at(code: Int) -> Char { Char.of(u32(code)) else panic("a run has no 
 pub fn size_of_character(character: Str) -> Amount {
   Amount { bytes: character.size, code_units: character.utf16_size(), characters: 1 }
 }
+
+// The byte offsets at which one of a character's code points ends and the next begins.
+pub fn seams_of(character: Str) -> List<Int> {
+  var seams = List<Int>()
+  for at in 1..character.size {
+    if character.is_boundary(at) { seams.push(at) }
+  }
+
+  seams
+}

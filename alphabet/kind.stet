@@ -7,6 +7,7 @@ import ./rules { Roles }
 
 pub type Kind {
   pub readonly size: Amount,
+  pub readonly seams: List<Int>,
   pub readonly roles: Roles,
   pub readonly weight: F64 = 0.0,
   members: List<Member> = [],
@@ -15,7 +16,9 @@ pub type Kind {
 // `weight_before` is the total weight of the earlier members.
 data Member { run: Characters, weight_before: F64 }
 
-pub fn Kind.new(size: Amount, take roles: Roles) -> Kind { Kind { size, roles } }
+pub fn Kind.new(size: Amount, take seams: List<Int>, take roles: Roles) -> Kind {
+  Kind { size, seams, roles }
+}
 
 pub fn Kind.add(edit self, take run: Characters, weight: F64) {
   @members.push(Member { run, weight_before: @weight })

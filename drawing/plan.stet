@@ -22,6 +22,10 @@ pub type Plan { course: Course, endings: Endings }
 
 pub fn Plan.new(alphabet: Alphabet, target: Target) -> Plan fails Refusal {
   if not target.has_size() { fail :no_size }
+
+  // Nothing lies across the start of a text, and a budget would take this boundary as passed.
+  if target.straddle?.boundary() == 0 { fail :impossible }
+
   course = Course { kinds: kinds_of(alphabet), target }
   endings = Endings.of(pruned(course.graph()), target.budget())
   plan = Plan { course, endings }
