@@ -42,9 +42,7 @@ pub fn Amount.fits_in(self, room: Amount) -> Bool {
     and @lead <= room.lead
 }
 
-pub const parity_count = 16
+pub const parity_count = 8
 
-// Has one bit for each measure, which is set if that measure is odd.
-pub fn Amount.parity(self) -> Int {
-  (@bytes & 1) + 2 * (@code_units & 1) + 4 * (@characters & 1) + 8 * (@lead & 1)
-}
+// Has one bit for each measure but lead, which is set if that measure is odd.
+pub fn Amount.parity(self) -> Int { (@bytes & 1) + 2 * (@code_units & 1) + 4 * (@characters & 1) }

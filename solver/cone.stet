@@ -3,16 +3,19 @@
 import arrays
 import ./amount { Amount }
 
-// These are i128s because a wall's entries are products of three sizes.
-type Vector = [i128; 4]
+type Vector = [Int; 4]
 
 // Each wall is a vector whose dot product with every part, and so with every sum, is at least 0.
 pub type Cone { walls: List<Vector> }
 
 const axes: List<Vector> = [[1, 0, 0, 0], [0, 1, 0, 0], [0, 0, 1, 0], [0, 0, 0, 1]]
 
+// A wall's entries are products of three sizes, which could overflow with larger parts than this.
+const largest_part = 1 << 20
+
 pub fn Cone.around(parts: [Amount]) -> Cone {
   rays = parts.map(part => vector(part))
+  if rays.any(ray => ray.any(entry => entry > largest_part)) { return Cone { walls: axes } }
 
   // Three rays fix a wall. The axes stand in for rays if the parts span fewer than four dimensions.
   corners = rays + axes
@@ -41,7 +44,9 @@ fn vector(amount: Amount) -> Vector {
   [amount.bytes, amount.code_units, amount.characters, amount.lead]
 }
 
-fn dot(a: Vector, b: Vector) -> i128 { a[0] * b[0] + a[1] * b[1] + a[2] * b[2] + a[3] * b[3] }
+fn dot(a: Vector, b: Vector) -> i128 {
+  i128(a[0]) * b[0] + i128(a[1]) * b[1] + i128(a[2]) * b[2] + i128(a[3]) * b[3]
+}
 
 // The cross product in four dimensions.
 fn perpendicular(a: Vector, b: Vector, c: Vector) -> Vector {
@@ -54,19 +59,13 @@ fn perpendicular(a: Vector, b: Vector, c: Vector) -> Vector {
 }
 
 // The determinant of columns i, j and k of the rows a, b and c.
-fn minor(a: Vector, b: Vector, c: Vector, i: Int, j: Int, k: Int) -> i128 {
+fn minor(a: Vector, b: Vector, c: Vector, i: Int, j: Int, k: Int) -> Int {
   a[i] * (b[j] * c[k] - b[k] * c[j])
     - a[j] * (b[i] * c[k] - b[k] * c[i])
     + a[k] * (b[i] * c[j] - b[j] * c[i])
 }
 
 fn in_lowest_terms(wall: Vector) -> Vector {
-  divisor = gcd(gcd(wall[0], wall[1]), gcd(wall[2], wall[3]))
+  divisor = wall[0].gcd(wall[1]).gcd(wall[2]).gcd(wall[3])
   if divisor == 0 { wall } else { arrays.map(wall, entry => entry / divisor) }
-}
-
-fn gcd(a: i128, b: i128) -> i128 {
-  var divisor = a.abs(), rest = b.abs()
-  while rest > 0 { (divisor, rest) = (rest, divisor % rest) }
-  divisor
 }

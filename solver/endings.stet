@@ -21,7 +21,7 @@ pub fn Endings.of(graph: Graph, limit: Amount) -> Endings {
 }
 
 pub fn Endings.can_spend(self, state: Int, budget: Amount) -> Bool {
-  @families[state].any((loops, costs) => costs.any(cost => @pool.has(loops, budget.minus(cost))))
+  @families[state].any((loops, costs) => @pool.get(loops).completes_any(costs, budget))
 }
 
 type Search {
@@ -96,7 +96,7 @@ fn Search.lengthen(edit self, walks: [Walk], loops_at: [SumsId]) -> List<Walk> {
 fn Search.add_family(edit self, state: Int, cost: Amount, loops: SumsId) -> Bool {
   for known_loops, known_costs in @families[state] {
     if not @pool.includes(known_loops, loops) { continue }
-    if known_costs.any(known => @pool.has(known_loops, cost.minus(known))) { return false }
+    if @pool.get(known_loops).completes_any(known_costs, cost) { return false }
   }
 
   @families[state].get_or_insert(loops, []).push(cost)
@@ -109,7 +109,7 @@ fn Search.follow(edit self, trail: [Stop], edge: Edge, known_loops: SumsId) -> L
   next = Stop { state: edge.to, cost_to_end: trail[trail.size - 1].cost_to_end.plus(edge.cost) }
   at = trail.find_where(stop => stop.state == edge.to) else return trail + [next]
   cost = next.cost_to_end.minus(trail[at].cost_to_end)
-  if not @pool.has(known_loops, cost) {
+  if not @pool.get(known_loops).has(cost) {
     for stop in trail[at..] { _ = @loop_costs[stop.state].add(cost) }
   }
 

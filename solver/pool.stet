@@ -16,7 +16,7 @@ pub type Pool {
 
 pub fn Pool.new(limit: Amount) -> Pool { Pool { limit } }
 
-pub fn Pool.has(self, id: SumsId, amount: Amount) -> Bool { @sets[id].has(amount) }
+pub fn Pool.get(self, id: SumsId) -> read Sums { @sets[id] }
 
 pub fn Pool.sums_of(edit self, parts: [Amount]) -> SumsId {
   var key = parts.sorted()
@@ -42,7 +42,7 @@ pub fn Pool.combined(edit self, a: SumsId, b: SumsId) -> SumsId {
 
 pub fn Pool.includes(edit self, outer: SumsId, inner: SumsId) -> Bool {
   if @inclusions.get((outer, inner)) is some(known) { return known }
-  answer = @sets[inner].parts.all(part => @has(outer, part))
+  answer = @sets[inner].parts.all(part => @sets[outer].has(part))
   @inclusions[(outer, inner)] = answer
   answer
 }
