@@ -2,7 +2,6 @@
 import random { Rng }
 import /alphabet/alphabet { Alphabet, kinds_of }
 import /solver/endings { Endings }
-import /solver/pruning { pruned }
 import ./course { Course, Position }
 import ./target { Target }
 
@@ -27,7 +26,7 @@ pub fn Plan.new(alphabet: Alphabet, target: Target) -> Plan fails Refusal {
   if target.straddle?.boundary() == 0 { fail :impossible }
 
   course = Course { kinds: kinds_of(alphabet), target }
-  endings = Endings.of(pruned(course.graph()), target.budget())
+  endings = Endings.of(course.graph(), target.budget())
   plan = Plan { course, endings }
   if not plan.can_finish(plan.course.start()) { fail :impossible }
   plan

@@ -7,21 +7,23 @@
 import ./amount { Amount }
 import ./graph { Edge, Graph }
 import ./pool { Pool, SumsId }
+import ./pruning { Pruned, prune }
 
 // One state's families, as the costs of the short walks for each set of loops.
 type Families = Map<SumsId, List<Amount>>
 
-pub type Endings { pool: Pool, families: List<Families> }
+pub type Endings { stand_ins: List<Int>, pool: Pool, families: List<Families> }
 
 // The result only knows of the budgets that fit in `limit`.
-pub fn Endings.of(graph: Graph, limit: Amount) -> Endings {
+pub fn Endings.of(whole: Graph, limit: Amount) -> Endings {
+  Pruned { graph, stand_ins } = prune(whole)
   var search = Search.new(graph, limit)
   while not search.run(graph) {}
-  Endings { pool: take search.pool, families: take search.families }
+  Endings { stand_ins, pool: take search.pool, families: take search.families }
 }
 
 pub fn Endings.can_spend(self, state: Int, budget: Amount) -> Bool {
-  @families[state].any((loops, costs) => @pool.get(loops).completes_any(costs, budget))
+  @families[@stand_ins[state]].any((loops, costs) => @pool.get(loops).completes_any(costs, budget))
 }
 
 type Search {
@@ -42,8 +44,11 @@ fn Search.new(graph: Graph, limit: Amount) -> Search {
   var loop_costs = List.filled(graph.states.size, Set<Amount>())
   for at, state in graph.states {
     for edge in state.edges {
-      backward_edges[edge.to].push(Edge { cost: edge.cost, to: at })
-      if edge.to == at { _ = loop_costs[at].add(edge.cost) }
+      if edge.to == at {
+        _ = loop_costs[at].add(edge.cost)
+      } else {
+        backward_edges[edge.to].push(Edge { cost: edge.cost, to: at })
+      }
     }
   }
 

@@ -1,4 +1,4 @@
-// Drops the edges of a graph that no budget needs.
+// Drops the states and edges of a graph that no budget needs.
 //
 // Most rules on neighbors change nothing about which sizes can be reached, since some other
 // character of the same size is free of them. An edge can go if another has the same cost and leads
@@ -9,21 +9,31 @@ import ./graph { Edge, Graph, State }
 // The states that one state's edges lead to, for each cost.
 type Exits = Map<Amount, List<Int>>
 
-// Every state keeps its number, and can spend the same budgets as before.
-pub fn pruned(graph: Graph) -> Graph {
+// For each of the original states, `stand_ins` has the one in `graph` that can spend the same
+// budgets.
+pub data Pruned { graph: Graph, stand_ins: List<Int> }
+
+pub fn prune(graph: Graph) -> Pruned {
   exits = graph.states.map(state => exits_of(state))
   covers = covering(graph, exits)
-  var states = List<State>()
-  for at, state in graph.states {
-    var edges = List<Edge>()
-    for cost, choices in exits[at] {
-      for to in best_of(choices, covers) { edges.push(Edge { cost, to }) }
-    }
-
-    states.push(State { edges, can_end: state.can_end })
+  var kept = List<Int>(), stand_ins = List<Int>()
+  for state in 0..exits.size {
+    equal = kept.find_where(other => covers[other][state] and covers[state][other])
+    stand_ins.push(equal else kept.size)
+    if equal is none { kept.push(state) }
   }
 
-  Graph { states }
+  var states = List<State>()
+  for state in kept {
+    var edges = List<Edge>()
+    for cost, choices in exits[state] {
+      for to in best_of(choices, covers) { edges.push(Edge { cost, to: stand_ins[to] }) }
+    }
+
+    states.push(State { edges, can_end: graph.states[state].can_end })
+  }
+
+  Pruned { graph: Graph { states }, stand_ins }
 }
 
 fn exits_of(state: State) -> Exits {
@@ -59,23 +69,14 @@ fn can_answer(ours: Exits, theirs: Exits, covers: [List<Bool>]) -> Bool {
   })
 }
 
-// The fewest states that cover all the choices. Of states that cover each other, the graph's first
-// is always the one that's used, so that the others drop out of every loop.
+// The fewest states that cover all the choices.
 fn best_of(choices: [Int], covers: [List<Bool>]) -> List<Int> {
   var best = List<Int>()
   for choice in choices {
     if best.any(state => covers[state][choice]) { continue }
     best.retain(state => not covers[choice][state])
-    best.push(first_equal(choice, covers))
+    best.push(choice)
   }
 
   best
-}
-
-fn first_equal(state: Int, covers: [List<Bool>]) -> Int {
-  for other in 0..state {
-    if covers[other][state] and covers[state][other] { return other }
-  }
-
-  state
 }
