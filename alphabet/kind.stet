@@ -25,6 +25,8 @@ pub fn Kind.add(edit self, take run: Characters, weight: F64) {
   @weight += weight
 }
 
+pub fn Kind.can_precede(self, next: Kind) -> Bool { @roles.can_precede(next.roles) }
+
 // Picks one of the kind's characters by weight, and appends it to `text`.
 pub fn Kind.write(self, edit text: Text, edit rng: Rng) {
   point = rng.float() * @weight

@@ -1,83 +1,80 @@
 // The steps that a text may take toward its target, one kind of character at a time.
+//
+// A text with a straddle is drawn outward from its pivot, which is the character that lies across
+// the boundary. The head is drawn backward from there, and then the tail forward. Any other text is
+// all tail.
 import /alphabet/kind { Kind }
 import /solver/amount { Amount }
 import /solver/graph { Edge, Graph, State }
-import ./target { Target }
+import ./target { Straddle, Target }
 
 internal data Course { kinds: List<Kind>, target: Target }
 
-// Where a draw has got to. `previous` is the kind of the last character, and `budget` is what's
-// left to spend.
-internal data Position { previous: Int?, budget: Amount }
+internal type Side = head | tail
 
-internal fn Course.start(self) -> Position { Position { previous: none, budget: @target.budget() } }
+// Where a draw has got to. `pivot` and `latest` are kinds, and `budget` is what's left to spend.
+internal data Position { side: Side, pivot: Int?, latest: Int?, budget: Amount }
 
-// Returns none if the kind can't come next.
-internal fn Course.step(self, position: Position, kind: Int) -> Position? {
-  if not @can_touch(position.previous, kind) { return none }
-  size = @kinds[kind].size
-  to_boundary = position.budget.lead
-  if 0 < to_boundary <= size.bytes and not @can_straddle(kind, to_boundary) { return none }
-  cost = @target.cost(size, min(size.bytes, to_boundary))
-  Position { previous: kind, budget: position.budget.minus(cost) }
-}
+// Every way to begin a draw. With a straddle, there's one for each pivot and each place inside it
+// where the boundary may fall.
+internal fn Course.openings(self) -> List<Position> {
+  whole = @target.budget()
+  straddle = @target.straddle
+    else return [Position { side: :tail, pivot: none, latest: none, budget: whole }]
 
-// None stands for the start of the text, which anything may touch.
-internal fn Course.can_touch(self, left: Int?, right: Int) -> Bool {
-  previous = left else return true
-  @kinds[previous].roles.can_precede(@kinds[right].roles)
-}
-
-// Whether the boundary may fall after `lead` bytes of this kind.
-fn Course.can_straddle(self, kind: Int, lead: Int) -> Bool {
-  straddle = @target.straddle else return false
-  lead < @kinds[kind].size.bytes and (straddle is :character(_) or not @kinds[kind].seams.has(lead))
-}
-
-// Has an edge for each step that can be taken. There's a state for the start and for each previous
-// kind, and with a straddle, a second set of them for the text before the boundary.
-internal fn Course.graph(self) -> Graph {
-  var previous_kinds: List<Int?> = [none]
-  for kind in 0..@kinds.size { previous_kinds.push(kind) }
-
-  var states = previous_kinds.map(previous => @state_past_boundary(previous))
-  if @target.straddle is not none {
-    states.append(previous_kinds.map(previous => @state_before_boundary(previous)))
-  }
-
-  Graph { states }
-}
-
-internal fn Course.state_at(self, position: Position) -> Int {
-  @state_number(position.previous, is_before_boundary: position.budget.lead > 0)
-}
-
-fn Course.state_number(self, previous: Int?, is_before_boundary: Bool = false) -> Int {
-  first = if is_before_boundary { @kinds.size + 1 } else { 0 }
-  if previous is some(kind) { first + 1 + kind } else { first }
-}
-
-fn Course.state_past_boundary(self, previous: Int?) -> State {
-  var edges = List<Edge>()
-  for at, kind in @kinds {
-    if not @can_touch(previous, at) { continue }
-    edges.push(Edge { cost: @target.cost(kind.size, 0), to: @state_number(at) })
-  }
-
-  State { edges, can_end: true }
-}
-
-fn Course.state_before_boundary(self, previous: Int?) -> State {
-  var edges = List<Edge>()
-  for at, kind in @kinds {
-    if not @can_touch(previous, at) { continue }
-    still_before = @state_number(at, is_before_boundary: true)
-    edges.push(Edge { cost: @target.cost(kind.size, kind.size.bytes), to: still_before })
+  var openings = List<Position>()
+  for pivot, kind in @kinds {
     for lead in 1..kind.size.bytes {
-      if not @can_straddle(at, lead) { continue }
-      edges.push(Edge { cost: @target.cost(kind.size, lead), to: @state_number(at) })
+      if straddle is :code_point(_) and kind.seams.has(lead) { continue }
+      budget = whole.minus(@target.cost(kind.size, lead))
+      openings.push(Position { side: :head, pivot, latest: pivot, budget })
     }
   }
 
-  State { edges, can_end: false }
+  openings
+}
+
+internal fn Position.has_finished_side(self) -> Bool {
+  match @side {
+    :head => @budget.lead == 0
+    :tail => @budget.is_zero()
+  }
+}
+
+internal fn Course.can_add(self, side: Side, latest: Int?, kind: Int) -> Bool {
+  neighbor = latest else return true
+  match side {
+    :head => @kinds[kind].can_precede(@kinds[neighbor])
+    :tail => @kinds[neighbor].can_precede(@kinds[kind])
+  }
+}
+
+internal fn Course.step(self, position: Position, kind: Int) -> Position {
+  Position { ..position, latest: kind, budget: position.budget.minus(@cost(position.side, kind)) }
+}
+
+fn Course.cost(self, side: Side, kind: Int) -> Amount {
+  size = @kinds[kind].size
+  @target.cost(size, if side is :head { size.bytes } else { 0 })
+}
+
+// Has an edge for each step that can be taken. Its states are numbered by `state_after`.
+internal fn Course.graph(self, side: Side) -> Graph {
+  var states: List<State> = [@state(side, none)]
+  for kind in 0..@kinds.size { states.push(@state(side, kind)) }
+  Graph { states }
+}
+
+internal fn state_after(latest: Int?) -> Int {
+  if latest is some(kind) { kind + 1 } else { 0 }
+}
+
+fn Course.state(self, side: Side, latest: Int?) -> State {
+  var edges = List<Edge>()
+  for kind in 0..@kinds.size {
+    if not @can_add(side, latest, kind) { continue }
+    edges.push(Edge { cost: @cost(side, kind), to: state_after(kind) })
+  }
+
+  State { edges }
 }

@@ -2,7 +2,8 @@
 import random { Rng }
 import /alphabet/alphabet { Alphabet, kinds_of }
 import /solver/endings { Endings }
-import ./course { Course, Position }
+import /solver/joint { Joint }
+import ./course { Course, Position, state_after }
 import ./target { Target }
 
 pub type Refusal = impossible | no_size
@@ -17,19 +18,16 @@ pub Refusal is Shown {
 }
 
 // A plan only exists for a target that can be met, so drawing from one can't fail.
-pub type Plan { course: Course, endings: Endings }
+pub type Plan { course: Course, reach: Reach }
+
+type Reach = tail_only(Endings) | both_sides(Joint)
 
 pub fn Plan.new(alphabet: Alphabet, target: Target) -> Plan fails Refusal {
   if not target.has_size() { fail :no_size }
-
-  // Nothing lies across the start of a text, and a budget would take this boundary as passed.
-  if target.straddle?.boundary() == 0 { fail :impossible }
-
   course = Course { kinds: kinds_of(alphabet), target }
-  endings = Endings.of(course.graph(), target.budget())
-  plan = Plan { course, endings }
-  if not plan.can_finish(plan.course.start()) { fail :impossible }
-  plan
+  reach = Reach.of(course)
+  if not course.openings().any(opening => reach.can_finish(opening)) { fail :impossible }
+  Plan { course, reach }
 }
 
 pub fn Plan.draw(self, edit rng: Rng) -> Text {
@@ -39,25 +37,60 @@ pub fn Plan.draw(self, edit rng: Rng) -> Text {
 }
 
 fn Plan.draw_kinds(self, edit rng: Rng) -> List<Int> {
-  var kinds = List<Int>(), position = @course.start()
-  while not position.budget.is_zero() { kinds.push(@careful_step(edit position, edit rng)) }
+  var position = @draw_opening(edit rng)
+  pivot = position.pivot else return @draw_side(edit position, edit rng)
+  head = @draw_side(edit position, edit rng)
+  position = Position { ..position, side: :tail, latest: pivot }
+  head.reversed() + [pivot] + @draw_side(edit position, edit rng)
+}
+
+fn Plan.draw_opening(self, edit rng: Rng) -> Position {
+  openings = @course.openings()
+  weights =
+    openings.map(opening => opening.pivot.map(pivot => @course.kinds[pivot].weight) else 1.0)
+  openings[pick(weights, edit rng, at => @reach.can_finish(openings[at]))]
+}
+
+fn Plan.draw_side(self, edit position: Position, edit rng: Rng) -> List<Int> {
+  var kinds = List<Int>()
+  while not position.has_finished_side() {
+    kind = @next_kind(position, edit rng)
+    position = @course.step(position, kind)
+    kinds.push(kind)
+  }
+
   kinds
 }
 
 // Picks by weight among the kinds after which the text can still finish on target.
-fn Plan.careful_step(self, edit position: Position, edit rng: Rng) -> Int {
-  var weights = @course.kinds.map(kind => kind.weight)
-  loop {
-    kind = rng.weighted(weights) else panic("a draw always has a way to finish")
-    if @course.step(position, kind) is some(next) and @can_finish(next) {
-      position = next
-      return kind
-    }
+fn Plan.next_kind(self, position: Position, edit rng: Rng) -> Int {
+  pick(@course.kinds.map(kind => kind.weight), edit rng, kind => {
+    @course.can_add(position.side, position.latest, kind)
+      and @reach.can_finish(@course.step(position, kind))
+  })
+}
 
-    weights[kind] = 0.0
+// Picks by weight among the choices that `can_finish`, and tests as few of them as it can.
+fn pick(take weights: List<F64>, edit rng: Rng, can_finish: fn(Int) -> Bool) -> Int {
+  loop {
+    choice = rng.weighted(weights) else panic("a draw always has a way to finish")
+    if can_finish(choice) { return choice }
+    weights[choice] = 0.0
   }
 }
 
-fn Plan.can_finish(self, position: Position) -> Bool {
-  @endings.can_spend(@course.state_at(position), position.budget)
+fn Reach.of(course: Course) -> Reach {
+  budget = course.target.budget()
+  tails = Endings.of(course.graph(:tail), budget)
+  if course.target.straddle is none { return :tail_only(tails) }
+  :both_sides(Joint.of(Endings.of(course.graph(:head), budget), tails))
+}
+
+fn Reach.can_finish(self, position: Position) -> Bool {
+  state = state_after(position.latest)
+  match self {
+    :tail_only(tails) => tails.can_spend(state, position.budget)
+    :both_sides(joint) if position.side is :tail => joint.tails.can_spend(state, position.budget)
+    :both_sides(joint) => joint.can_spend(state, state_after(position.pivot), position.budget)
+  }
 }

@@ -42,7 +42,9 @@ pub fn Amount.fits_in(self, room: Amount) -> Bool {
     and @lead <= room.lead
 }
 
-pub const parity_count = 8
+pub const parity_count = 16
 
-// Has one bit for each measure but lead, which is set if that measure is odd.
-pub fn Amount.parity(self) -> Int { (@bytes & 1) + 2 * (@code_units & 1) + 4 * (@characters & 1) }
+// Has one bit for each measure, which is set if that measure is odd.
+pub fn Amount.parity(self) -> Int {
+  (@bytes & 1) + 2 * (@code_units & 1) + 4 * (@characters & 1) + 8 * (@lead & 1)
+}

@@ -6,17 +6,36 @@ import ./amount { Amount }
 type Vector = [Int; 4]
 
 // Each wall is a vector whose dot product with every part, and so with every sum, is at least 0.
-pub type Cone { walls: List<Vector> }
+// The ribs are the parts along which walls meet, which are enough to span the cone.
+pub type Cone { walls: List<Vector>, ribs: List<Vector> }
 
 const axes: List<Vector> = [[1, 0, 0, 0], [0, 1, 0, 0], [0, 0, 1, 0], [0, 0, 0, 1]]
 
 // A wall's entries are products of three sizes, which could overflow with larger parts than this.
 const largest_part = 1 << 20
 
-pub fn Cone.around(parts: [Amount]) -> Cone {
-  rays = parts.map(part => vector(part))
-  if rays.any(ray => ray.any(entry => entry > largest_part)) { return Cone { walls: axes } }
+pub fn Cone.around(parts: [Amount]) -> Cone { spanned_by(parts.map(part => vector(part))) }
 
+// The cone around the parts of both.
+pub fn Cone.joined(self, other: Cone) -> Cone { spanned_by(@ribs + other.ribs) }
+
+fn spanned_by(rays: [Vector]) -> Cone {
+  if rays.any(ray => ray.any(entry => entry > largest_part)) {
+    return Cone { walls: axes, ribs: rays }
+  }
+
+  var cone = Cone { walls: walls_around([]), ribs: [] }
+  for ray in rays {
+    if cone.has_point(ray) { continue }
+    widened = cone.ribs + [ray]
+    walls = walls_around(widened)
+    cone = Cone { walls, ribs: ribs_among(widened, walls) }
+  }
+
+  cone
+}
+
+fn walls_around(rays: [Vector]) -> List<Vector> {
   // Three rays fix a wall. The axes stand in for rays if the parts span fewer than four dimensions.
   corners = rays + axes
   var walls = Set<Vector>()
@@ -31,14 +50,29 @@ pub fn Cone.around(parts: [Amount]) -> Cone {
     }
   }
 
-  Cone { walls: walls.keys() }
+  walls.keys()
+}
+
+// A ray isn't needed if another lies on every wall that it does.
+fn ribs_among(rays: [Vector], walls: [Vector]) -> List<Vector> {
+  var ribs = List<Vector>()
+  for ray in rays {
+    if ribs.any(rib => is_on_walls_of(rib, ray, walls)) { continue }
+    ribs.retain(rib => not is_on_walls_of(ray, rib, walls))
+    ribs.push(ray)
+  }
+
+  ribs
+}
+
+fn is_on_walls_of(ray: Vector, other: Vector, walls: [Vector]) -> Bool {
+  walls.all(wall => dot(wall, other) != 0 or dot(wall, ray) == 0)
 }
 
 // This is true of every sum of the parts, and of some other amounts too.
-pub fn Cone.has(self, amount: Amount) -> Bool {
-  point = vector(amount)
-  @walls.all(wall => dot(wall, point) >= 0)
-}
+pub fn Cone.has(self, amount: Amount) -> Bool { @has_point(vector(amount)) }
+
+fn Cone.has_point(self, point: Vector) -> Bool { @walls.all(wall => dot(wall, point) >= 0) }
 
 fn vector(amount: Amount) -> Vector {
   [amount.bytes, amount.code_units, amount.characters, amount.lead]

@@ -8,9 +8,10 @@ import ./amount { Amount }
 import ./graph { Edge, Graph }
 import ./pool { Pool, SumsId }
 import ./pruning { Pruned, prune }
+import ./sums { Sums }
 
 // One state's families, as the costs of the short walks for each set of loops.
-type Families = Map<SumsId, List<Amount>>
+pub type Families = Map<SumsId, List<Amount>>
 
 pub type Endings { stand_ins: List<Int>, pool: Pool, families: List<Families> }
 
@@ -18,12 +19,20 @@ pub type Endings { stand_ins: List<Int>, pool: Pool, families: List<Families> }
 pub fn Endings.of(whole: Graph, limit: Amount) -> Endings {
   Pruned { graph, stand_ins } = prune(whole)
   var search = Search.new(graph, limit)
-  while not search.run(graph) {}
+  while not search.run() {}
   Endings { stand_ins, pool: take search.pool, families: take search.families }
 }
 
 pub fn Endings.can_spend(self, state: Int, budget: Amount) -> Bool {
-  @families[@stand_ins[state]].any((loops, costs) => @pool.get(loops).completes_any(costs, budget))
+  @families_of(state).any((loops, costs) => @sums(loops).completes_any(costs, budget))
+}
+
+pub fn Endings.families_of(self, state: Int) -> read Families { @families[@stand_ins[state]] }
+
+pub fn Endings.sums(self, loops: SumsId) -> read Sums { @pool.get(loops) }
+
+pub fn Endings.loops_in_use(self) -> Set<SumsId> {
+  Set.of(@families.flat_map(families => families.keys()))
 }
 
 type Search {
@@ -57,14 +66,13 @@ fn Search.new(graph: Graph, limit: Amount) -> Search {
 
 // Returns false if it found new loops. It then has to run again, so that the shortest walks get
 // them too.
-fn Search.run(edit self, graph: Graph) -> Bool {
+fn Search.run(edit self) -> Bool {
   loops_at = @loop_costs.map(costs => @pool.sums_of(costs.keys()))
   loop_count = @loop_count()
-  @families = List.filled(graph.states.size, Families())
+  @families = List.filled(loops_at.size, Families())
 
   var walks = List<Walk>()
-  for state in 0..graph.states.size {
-    if not graph.states[state].can_end { continue }
+  for state in 0..loops_at.size {
     end = Stop { state, cost_to_end: Amount {} }
     _ = @add_family(state, Amount {}, loops_at[state])
     walks.push(Walk { state, cost: Amount {}, loops: loops_at[state], trail: [end] })

@@ -21,7 +21,7 @@ test "the search ends even if the limit is far away" (sketch: Sketch) {
 }
 
 test "a loop only counts if the walk pays to reach it" {
-  sketch = Sketch { edges: [(0, 1, 0), (0, 4, 1), (1, 2, 1)], can_end: [true; 4] }
+  sketch = Sketch { edges: [(0, 1, 0), (0, 4, 1), (1, 2, 1)] }
   endings = Endings.of(sketch.graph(), Amount { bytes: 2 * huge, characters: huge })
   extra = each(0..6)
   expect endings.can_spend(0, Amount { bytes: huge + extra, characters: huge })

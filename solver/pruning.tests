@@ -8,11 +8,9 @@ test "every state can spend what it could before" (sketch: Sketch) {
 }
 
 test "letters that may not be doubled come down to one loop" {
-  pruned = prune(
-    Sketch {
-      edges: [(0, 1, 1), (0, 1, 2), (1, 1, 0), (1, 1, 2), (2, 1, 0), (2, 1, 1), (3, 1, 2)],
-      can_end: [true; 4],
-    }.graph()
-  )
-  expect pruned.graph.states.map(state => state.edges.size) == [1]
+  sketch = Sketch {
+    edges: [(0, 1, 1), (0, 1, 2), (1, 1, 0), (1, 1, 2), (2, 1, 0), (2, 1, 1), (3, 1, 2)],
+  }
+
+  expect prune(sketch.graph()).graph.states.map(state => state.edges.size) == [1]
 }

@@ -7,10 +7,10 @@ pub const limit = Amount { bytes: 24, characters: 10 }
 
 pub type StateIndex = Int where 0 <= it < state_count
 pub type Width = Int where 1 <= it <= 4
-pub data Sketch { edges: List<(StateIndex, Width, StateIndex)>, can_end: [Bool; state_count] }
+pub data Sketch { edges: List<(StateIndex, Width, StateIndex)> }
 
 pub fn Sketch.graph(self) -> Graph {
-  var states = @can_end.map(can_end => State { edges: [], can_end })
+  var states = List.filled(state_count, State { edges: [] })
   for (start, bytes, to) in @edges {
     states[start].edges.push(Edge { cost: Amount { bytes, characters: 1 }, to })
   }
@@ -18,13 +18,13 @@ pub fn Sketch.graph(self) -> Graph {
   Graph { states }
 }
 
-// The cost of every walk from `start` to an end, up to the limit.
+// The cost of every walk from `start`, up to the limit.
 pub fn walk_costs(graph: Graph, start: Int) -> Set<Amount> {
   var costs = Set<Amount>(), seen = Set<(Int, Amount)>()
   var waiting: List<(Int, Amount)> = [(start, Amount {})]
   while waiting.pop() is some((state, cost)) {
     if not cost.fits_in(limit) or not seen.add((state, cost)) { continue }
-    if graph.states[state].can_end { _ = costs.add(cost) }
+    _ = costs.add(cost)
     for edge in graph.states[state].edges { waiting.push((edge.to, cost.plus(edge.cost))) }
   }
 
