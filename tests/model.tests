@@ -1,0 +1,79 @@
+// A slow model, written from the spec. It lists every text of a few characters, and keeps those
+// that break no rule. It uses the package's types, and none of its code.
+import exacttext { Characters, Rule, Target }
+import unicode
+
+pub data Model { characters: List<Text>, forbidden: List<Rule>, may_merge: Bool }
+
+// Every row of at most `longest` characters in which no forbidden neighbors touch.
+pub fn Model.rows(self, longest: Int) -> List<List<Text>> {
+  var rows: List<List<Text>> = [[]], at = 0
+  while at < rows.size and rows[at].size < longest {
+    for character in @characters {
+      row = rows[at] + [character]
+      if @allows(row) { rows.push(row) }
+    }
+
+    at += 1
+  }
+
+  rows
+}
+
+fn Model.allows(self, row: [Text]) -> Bool {
+  for at in 1..row.size {
+    if @forbidden.any(rule => forbids(rule, row[at - 1], row[at])) { return false }
+  }
+
+  @may_merge or visible_characters(row.join("")) == row
+}
+
+pub fn visible_characters(text: Str) -> List<Text> {
+  var row = List<Text>()
+  for grapheme in unicode.graphemes(text) { row.push(grapheme) }
+  row
+}
+
+pub fn forbids(rule: Rule, left: Str, right: Str) -> Bool {
+  match rule {
+    :never_before(a, b) => ends_in(left, a) and starts_in(right, b)
+    :never_touch(a, b) =>
+      (ends_in(left, a) and starts_in(right, b)) or (ends_in(left, b) and starts_in(right, a))
+  }
+}
+
+fn ends_in(character: Str, named: Characters) -> Bool {
+  match named {
+    :range(low, high) => character.char_list().last() is some(char) and low <= char <= high
+    :cluster(text) => character == text
+  }
+}
+
+fn starts_in(character: Str, named: Characters) -> Bool {
+  match named {
+    :range(low, high) => character.char_list().first() is some(char) and low <= char <= high
+    :cluster(text) => character == text
+  }
+}
+
+pub fn meets(row: [Text], target: Target) -> Bool {
+  if target.characters is some(n) and row.size != n { return false }
+  if target.bytes is some(n) and row.sum(character => character.size) != n { return false }
+  text = row.join("")
+  if target.code_units is some(n) and text.to_utf16().size != n { return false }
+  straddle = target.straddle else return true
+  match straddle {
+    :code_point(at) => at < text.size and text.bytes[..at].utf8() is none
+    :character(at) => is_inside_character(row, at)
+  }
+}
+
+fn is_inside_character(row: [Text], at: Int) -> Bool {
+  var start = 0
+  for character in row {
+    if start < at < start + character.size { return true }
+    start += character.size
+  }
+
+  false
+}
