@@ -4,6 +4,7 @@ import /alphabet/alphabet { Alphabet, kinds_of }
 import /solver/endings { Endings }
 import /solver/joint { Joint }
 import ./course { Course, Position, state_after }
+import ./shuffling { shuffle }
 import ./target { Target }
 
 pub type Refusal = impossible | no_size
@@ -52,6 +53,7 @@ fn Plan.draw_opening(self, edit rng: Rng) -> Position {
 }
 
 fn Plan.draw_side(self, edit position: Position, edit rng: Rng) -> List<Int> {
+  start = position
   var kinds = List<Int>()
   while not position.has_finished_side() {
     kind = @next_kind(position, edit rng)
@@ -59,6 +61,7 @@ fn Plan.draw_side(self, edit position: Position, edit rng: Rng) -> List<Int> {
     kinds.push(kind)
   }
 
+  shuffle(@course, start, edit kinds, edit rng)
   kinds
 }
 

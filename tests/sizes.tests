@@ -69,3 +69,10 @@ test "a seed repeats its texts, and each draw is a new one" {
   first = plan.draw(edit rng)
   expect first == plan.draw(edit twin) and first != plan.draw(edit rng)
 }
+
+test "characters that the target forces are spread through the text" {
+  alphabet = Alphabet.new([(:cluster("a"), 1000), (:cluster("é"), 1)])
+  var rng = random.new(1)
+  text = exacttext.draw(alphabet, Target { bytes: 1500, characters: 1000 }, edit rng)
+  expect 220 < text.first_chars(500).count("é") < 280
+}
