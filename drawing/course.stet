@@ -41,6 +41,8 @@ internal fn Position.has_finished_side(self) -> Bool {
   }
 }
 
+internal fn Position.is_overspent(self) -> Bool { not Amount {}.fits_in(@budget) }
+
 internal fn Course.can_add(self, side: Side, latest: Int?, kind: Int) -> Bool {
   neighbor = latest else return true
   match side {
@@ -60,9 +62,11 @@ fn Course.cost(self, side: Side, kind: Int) -> Amount {
 
 // Has an edge for each step that can be taken. Its states are numbered by `state_after`.
 internal fn Course.graph(self, side: Side) -> Graph {
-  var states: List<State> = [@state(side, none)]
-  for kind in 0..@kinds.size { states.push(@state(side, kind)) }
-  Graph { states }
+  Graph { states: @latest_by_state().map(latest => @state(side, latest)) }
+}
+
+internal fn Course.latest_by_state(self) -> List<Int?> {
+  List.filled_by(@kinds.size + 1, state => if state == 0 { none } else { some(state - 1) })
 }
 
 internal fn state_after(latest: Int?) -> Int {

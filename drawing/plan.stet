@@ -1,9 +1,9 @@
 // Works out which mixtures can finish on a target, and draws among them.
 import random { Rng }
 import /alphabet/alphabet { Alphabet, kinds_of }
-import /solver/endings { Endings }
-import /solver/joint { Joint }
 import ./course { Course, Position, state_after }
+import ./odds { Odds }
+import ./reach { Reach }
 import ./shuffling { shuffle }
 import ./target { Target }
 
@@ -21,7 +21,8 @@ pub Refusal is Shown {
 // A plan only exists for a target that can be met, so drawing from one can't fail.
 pub type Plan { course: Course, reach: Reach }
 
-type Reach = tail_only(Endings) | both_sides(Joint)
+// How many steps are guessed before the solver is asked about them.
+const sprint_length = 1024
 
 pub fn Plan.new(alphabet: Alphabet, target: Target) -> Plan fails Refusal {
   if not target.has_size() { fail :no_size }
@@ -54,14 +55,39 @@ fn Plan.draw_opening(self, edit rng: Rng) -> Position {
 
 fn Plan.draw_side(self, edit position: Position, edit rng: Rng) -> List<Int> {
   start = position
-  var kinds = List<Int>()
+  var kinds = List<Int>(), odds = Odds.new(@course, position.side)
   while not position.has_finished_side() {
-    kind = @next_kind(position, edit rng)
-    position = @course.step(position, kind)
-    kinds.push(kind)
+    for kind in @sprint(position, edit odds, edit rng) {
+      position = @course.step(position, kind)
+      kinds.push(kind)
+    }
   }
 
   shuffle(@course, start, edit kinds, edit rng)
+  kinds
+}
+
+// Guesses many steps, and returns those before the first dead end. Asking the solver costs far more
+// than a guess does, and if a text can finish from one position, it could from all the earlier
+// ones.
+fn Plan.sprint(self, start: Position, edit odds: Odds, edit rng: Rng) -> List<Int> {
+  var kinds = List<Int>(), reached = List<Position>(), position = start
+  while kinds.size < sprint_length
+      and not position.has_finished_side()
+      and not position.is_overspent() {
+    kind = odds.guess(position.latest, edit rng) else break
+    position = @course.step(position, kind)
+    kinds.push(kind)
+    reached.push(position)
+  }
+
+  // A step that was ruled out may be the only way on, as with a character that has to come last.
+  if kinds.is_empty() { return [@next_kind(start, edit rng)] }
+  if @reach.can_finish(position) { return kinds }
+
+  safe = reached.partition_point(each => @reach.can_finish(each))
+  odds.rule_out(if safe == 0 { start.latest } else { some(kinds[safe - 1]) }, kinds[safe])
+  kinds.truncate(safe)
   kinds
 }
 
@@ -79,21 +105,5 @@ fn pick(take weights: List<F64>, edit rng: Rng, can_finish: fn(Int) -> Bool) -> 
     choice = rng.weighted(weights) else panic("a draw always has a way to finish")
     if can_finish(choice) { return choice }
     weights[choice] = 0.0
-  }
-}
-
-fn Reach.of(course: Course) -> Reach {
-  budget = course.target.budget()
-  tails = Endings.of(course.graph(:tail), budget)
-  if course.target.straddle is none { return :tail_only(tails) }
-  :both_sides(Joint.of(Endings.of(course.graph(:head), budget), tails))
-}
-
-fn Reach.can_finish(self, position: Position) -> Bool {
-  state = state_after(position.latest)
-  match self {
-    :tail_only(tails) => tails.can_spend(state, position.budget)
-    :both_sides(joint) if position.side is :tail => joint.tails.can_spend(state, position.budget)
-    :both_sides(joint) => joint.can_spend(state, state_after(position.pivot), position.budget)
   }
 }

@@ -67,3 +67,11 @@ test "a cluster isn't spelled by accident" {
   expect texts(alphabet, Target { bytes: 2, characters: 2 }) == ["cc", "hc", "hh"]
   expect texts(alphabet, Target { bytes: 2, characters: 1 }) == ["ch"]
 }
+
+test "a character that nothing may follow comes last if the target needs it" {
+  stop = Characters.cluster("。")
+  alphabet = Alphabet.new([(:cluster("a"), 1), (stop, 1)], [:never_before(stop, :range('a', '。'))])
+  var rng = random.new(1)
+  expect exacttext.draw(alphabet, Target { bytes: 3003, characters: 3001 }, edit rng)
+    == "a".repeat(3000) + "。"
+}
