@@ -20,7 +20,7 @@ pub fn Model.rows(self, longest: Int) -> List<List<Text>> {
   rows
 }
 
-fn Model.allows(self, row: [Text]) -> Bool {
+pub fn Model.allows(self, row: [Text]) -> Bool {
   for at in 1..row.size {
     if @forbidden.any(rule => forbids(rule, row[at - 1], row[at])) { return false }
   }
