@@ -51,7 +51,7 @@ fn sort_into_kinds(sources: [(Characters, Size)], pairs: [Pair], mergers: [Merge
   starts = role_changes(pairs)
   var kinds = Map<(Amount, List<Int>, Roles), Kind>()
   for (source, weight) in sources {
-    runs = source.runs(starts + merger_changes(source, mergers))
+    runs = source.runs(merger_changes(source, mergers) + copy starts)
     count = runs.sum(run => character_count(run))
     for run in runs {
       size = size_of_character(run.first())

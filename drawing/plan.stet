@@ -27,8 +27,7 @@ const sprint_length = 1024
 pub fn Plan.new(alphabet: Alphabet, target: Target) -> Plan fails Refusal {
   if not target.has_size() { fail :no_size }
   course = Course { kinds: kinds_of(alphabet), target }
-  reach = Reach.of(course)
-  if not course.openings().any(opening => reach.can_finish(opening)) { fail :impossible }
+  reach = Reach.of(course) else fail :impossible
   Plan { course, reach }
 }
 

@@ -1,15 +1,20 @@
 // Knows from which positions a draw can still finish on its target.
+import /solver/amount { Amount }
 import /solver/endings { Endings }
 import /solver/joint { Joint }
 import ./course { Course, Position, state_after }
 
 internal type Reach = tail_only(Endings) | both_sides(Joint)
 
-internal fn Reach.of(course: Course) -> Reach {
+// Returns none if no text can meet the target.
+internal fn Reach.of(course: Course) -> Reach? {
   budget = course.target.budget()
   tails = Endings.of(course.graph(:tail), budget)
+  if not tails.can_spend(state_after(none), Amount { ..budget, lead: 0 }) { return none }
   if course.target.straddle is none { return :tail_only(tails) }
-  :both_sides(Joint.of(Endings.of(course.graph(:head), budget), tails))
+
+  reach = Reach.both_sides(Joint.of(Endings.of(course.graph(:head), budget), tails))
+  if course.openings().any(opening => reach.can_finish(opening)) { reach } else { none }
 }
 
 internal fn Reach.can_finish(self, position: Position) -> Bool {

@@ -19,6 +19,11 @@ pub fn Cone.around(parts: [Amount]) -> Cone { spanned_by(parts.map(part => vecto
 // The cone around the parts of both.
 pub fn Cone.joined(self, other: Cone) -> Cone { spanned_by(@ribs + other.ribs) }
 
+// A quick test that joining the two would give at least this cone.
+pub fn Cone.is_spanned_by(self, a: Cone, b: Cone) -> Bool {
+  @ribs.all(rib => a.has_point(rib) or b.has_point(rib))
+}
+
 fn spanned_by(rays: [Vector]) -> Cone {
   if rays.any(ray => ray.any(entry => entry > largest_part)) {
     return Cone { walls: axes, ribs: rays }
@@ -73,6 +78,25 @@ fn is_on_walls_of(ray: Vector, other: Vector, walls: [Vector]) -> Bool {
 pub fn Cone.has(self, amount: Amount) -> Bool { @has_point(vector(amount)) }
 
 fn Cone.has_point(self, point: Vector) -> Bool { @walls.all(wall => dot(wall, point) >= 0) }
+
+// A cone whose walls have been moved away from zero, each to its floor.
+pub type MovedCone { walls: [Vector], floors: List<i128> }
+
+// The result has each of `starts` plus anything in this cone. There has to be at least one start.
+pub fn Cone.moved_to(self, starts: [Amount]) -> MovedCone {
+  floors = @walls.map(
+    wall => starts.map(start => dot(wall, vector(start))).min() else panic("there is a start")
+  )
+  MovedCone { walls: @walls, floors }
+}
+
+pub fn MovedCone.has(self, amount: Amount) -> Bool {
+  for at, wall in @walls {
+    if dot(wall, vector(amount)) < @floors[at] { return false }
+  }
+
+  true
+}
 
 fn vector(amount: Amount) -> Vector {
   [amount.bytes, amount.code_units, amount.characters, amount.lead]

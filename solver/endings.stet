@@ -10,37 +10,46 @@ import ./pool { Pool, SumsId }
 import ./pruning { Pruned, prune }
 import ./sums { Sums }
 
-// One state's families, as the costs of the short walks for each set of loops.
-pub type Families = Map<SumsId, List<Amount>>
+// The families of one state that share a set of loops, by the costs of their short walks.
+pub data Families { loops: SumsId, costs: List<Amount> }
 
-pub type Endings { stand_ins: List<Int>, pool: Pool, families: List<Families> }
+pub type Endings {
+  pub readonly loop_costs: List<Amount>,
+  stand_ins: List<Int>,
+  pool: Pool,
+  families: List<List<Families>>,
+}
 
 // The result only knows of the budgets that fit in `limit`.
 pub fn Endings.of(whole: Graph, limit: Amount) -> Endings {
   Pruned { graph, stand_ins } = prune(whole)
   var search = Search.new(graph, limit)
   while not search.run() {}
-  Endings { stand_ins, pool: take search.pool, families: take search.families }
+
+  // Those with the most loops hold the most budgets, so they're asked first.
+  families = search.families.map(
+    found => found
+      .map((loops, costs) => Families { loops, costs })
+      .sorted_by(each => -search.pool.get(each.loops).parts.size)
+  )
+  loop_costs = search.loop_costs.flat_map(costs => costs.keys())
+  Endings { loop_costs, stand_ins, pool: take search.pool, families }
 }
 
 pub fn Endings.can_spend(self, state: Int, budget: Amount) -> Bool {
-  @families_of(state).any((loops, costs) => @sums(loops).completes_any(costs, budget))
+  @families_of(state).any(each => @sums(each.loops).completes_any(each.costs, budget))
 }
 
-pub fn Endings.families_of(self, state: Int) -> read Families { @families[@stand_ins[state]] }
+pub fn Endings.families_of(self, state: Int) -> [Families] { @families[@stand_ins[state]] }
 
 pub fn Endings.sums(self, loops: SumsId) -> read Sums { @pool.get(loops) }
-
-pub fn Endings.loops_in_use(self) -> Set<SumsId> {
-  Set.of(@families.flat_map(families => families.keys()))
-}
 
 type Search {
   limit: Amount,
   pool: Pool,
   backward_edges: List<List<Edge>>,
   loop_costs: List<Set<Amount>>,
-  families: List<Families> = [],
+  families: List<Map<SumsId, List<Amount>>> = [],
 }
 
 // A walk from `state` to an end. Its trail is the same walk with every loop cut out, listed from
@@ -69,7 +78,7 @@ fn Search.new(graph: Graph, limit: Amount) -> Search {
 fn Search.run(edit self) -> Bool {
   loops_at = @loop_costs.map(costs => @pool.sums_of(costs.keys()))
   loop_count = @loop_count()
-  @families = List.filled(loops_at.size, Families())
+  @families = List.filled(loops_at.size, Map<SumsId, List<Amount>>())
 
   var walks = List<Walk>()
   for state in 0..loops_at.size {

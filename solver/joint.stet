@@ -6,33 +6,48 @@
 import ./amount { Amount }
 import ./cone { Cone }
 import ./endings { Endings }
-import ./pool { SumsId }
 import ./sums { Sums }
 
-pub type Joint { heads: Endings, pub readonly tails: Endings, cones: Map<(SumsId, SumsId), Cone> }
+// `cone` is around every loop of both sides.
+pub type Joint { heads: Endings, pub readonly tails: Endings, cone: Cone }
 
 pub fn Joint.of(take heads: Endings, take tails: Endings) -> Joint {
-  var cones = Map<(SumsId, SumsId), Cone>()
-  tail_loops = tails.loops_in_use()
-  for head in heads.loops_in_use() {
-    for tail in tail_loops {
-      cones[(head, tail)] = heads.sums(head).cone.joined(tails.sums(tail).cone)
-    }
-  }
-
-  Joint { heads, tails, cones }
+  cone = Cone.around(heads.loop_costs + tails.loop_costs)
+  Joint { heads, tails, cone }
 }
 
 pub fn Joint.can_spend(self, head_state: Int, tail_state: Int, budget: Amount) -> Bool {
-  for head, head_costs in @heads.families_of(head_state) {
-    for tail, tail_costs in @tails.families_of(tail_state) {
-      cone = @cones.get((head, tail)) else panic("each pair of loop sets has a cone")
-      var search = Search { head: @heads.sums(head), tail: @tails.sums(tail), cone }
-      if search.completes_any(head_costs, tail_costs, budget) { return true }
+  tails = @tails.families_of(tail_state)
+  room_for_tail = @cone.moved_to(tails.flat_map(tail => tail.costs))
+  for head in @heads.families_of(head_state) {
+    rests = head.costs.map(cost => budget.minus(cost)).filter(rest => room_for_tail.has(rest))
+    if rests.is_empty() { continue }
+    for tail in tails {
+      amounts = @left_for_loops(rests, tail.costs)
+      if @can_make_any(@heads.sums(head.loops), @tails.sums(tail.loops), amounts) { return true }
     }
   }
 
   false
+}
+
+// Each of `budgets` less each of `costs`, apart from those that no loops could make.
+fn Joint.left_for_loops(self, budgets: [Amount], costs: [Amount]) -> List<Amount> {
+  var amounts = List<Amount>()
+  for budget in budgets {
+    for cost in costs {
+      if @cone.has(budget.minus(cost)) { amounts.push(budget.minus(cost)) }
+    }
+  }
+
+  amounts
+}
+
+fn Joint.can_make_any(self, head: Sums, tail: Sums, amounts: [Amount]) -> Bool {
+  if amounts.is_empty() { return false }
+  cone = if @cone.is_spanned_by(head.cone, tail.cone) { @cone } else { head.cone.joined(tail.cone) }
+  var search = Search { head, tail, cone }
+  amounts.any(amount => search.start_round(amount))
 }
 
 // This halves an amount as Sums does, but each round takes off one leftover from each side. The
@@ -43,22 +58,6 @@ type Search {
   cone: read Cone,
   tried_on_head: Set<Amount> = Set(),
   tried_on_tail: Set<Amount> = Set(),
-}
-
-fn Search.completes_any(
-  edit self,
-  head_costs: [Amount],
-  tail_costs: [Amount],
-  total: Amount,
-) -> Bool {
-  for head_cost in head_costs {
-    rest = total.minus(head_cost)
-    for tail_cost in tail_costs {
-      if tail_cost.fits_in(rest) and @start_round(rest.minus(tail_cost)) { return true }
-    }
-  }
-
-  false
 }
 
 fn Search.start_round(edit self, amount: Amount) -> Bool {
