@@ -36,6 +36,8 @@ pub type Refusal = plan.Refusal
 
 // Draws one text that meets the target, or fails with `:impossible` if there is none.
 pub fn draw(alphabet: Alphabet, target: Target, edit rng: Rng) -> Text fails Refusal {
+  claim if succeeds and target.bytes is some(bytes) { result.size == bytes }
+  claim if succeeds and target.code_units is some(code_units) { result.utf16_size() == code_units }
   claim if fails { identical(rng, old rng) }
 
   Plan.new(alphabet, target).draw(edit rng)

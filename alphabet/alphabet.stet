@@ -58,6 +58,8 @@ fn sort_into_kinds(sources: [(Characters, Size)], pairs: [Pair], mergers: [Merge
       seams = seams_of(run.first())
       roles = Roles.of(run.first(), pairs, mergers)
       share = F64(character_count(run)) / F64(count)
+
+      // allow(slow-guard): checking its size reads a cluster just once more.
       kinds.get_or_insert((size, seams, roles), Kind.new(size, seams, roles))
         .add(run, F64(weight) * share)
     }

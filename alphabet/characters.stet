@@ -64,3 +64,13 @@ pub fn seams_of(character: Str) -> List<Int> {
 
   seams
 }
+
+// Whether every one of these characters has this size.
+pub fn all_have_size(characters: Characters, size: Amount) -> Bool {
+  match characters {
+    :range(first, last) => first.utf8_size() == size.bytes
+      and last.utf8_size() == size.bytes
+      and size.code_units == (if size.bytes == 4 { 2 } else { 1 })
+    :cluster(text) => text.size == size.bytes and text.utf16_size() == size.code_units
+  }
+}

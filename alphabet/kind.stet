@@ -2,7 +2,7 @@
 // kinds, and its characters are picked last.
 import random { Rng }
 import /solver/amount { Amount }
-import ./characters { Characters, char_at }
+import ./characters { Characters, all_have_size, char_at }
 import ./rules { Roles }
 
 pub type Kind {
@@ -12,6 +12,7 @@ pub type Kind {
   pub readonly weight: F64 = 0.0,
   members: List<Member> = [],
 }
+  claim every member in @members { all_have_size(member.run, @size) }
 
 // `weight_before` is the total weight of the earlier members.
 data Member { run: Characters, weight_before: F64 }
@@ -21,6 +22,8 @@ pub fn Kind.new(size: Amount, take seams: List<Int>, take roles: Roles) -> Kind 
 }
 
 pub fn Kind.add(edit self, take run: Characters, weight: F64) {
+  require all_have_size(run, @size)
+
   @members.push(Member { run, weight_before: @weight })
   @weight += weight
 }
@@ -29,10 +32,21 @@ pub fn Kind.can_precede(self, next: Kind) -> Bool { @roles.can_precede(next.role
 
 // Picks one of the kind's characters by weight, and appends it to `text`.
 pub fn Kind.write(self, edit text: Text, edit rng: Rng) {
+  claim text.size == old text.size + @size.bytes
+  claim text.utf16_size() == (old text).utf16_size() + @size.code_units
+
   point = rng.float() * @weight
   at = @members.partition_point(member => member.weight_before <= point) - 1
   match @members[at].run {
-    :range(first, last) => text.push_char(char_at(rng.between(Int(first), Int(last))))
-    :cluster(cluster) => text.add(cluster)
+    :range(first, last) => {
+      char = char_at(rng.between(Int(first), Int(last)))
+      proof utf8_one(Int(char))
+      proof utf16_join(text, utf8_of(Int(char)))
+      text.push_char(char)
+    }
+    :cluster(cluster) => {
+      proof utf16_join(text, cluster)
+      text.add(cluster)
+    }
   }
 }

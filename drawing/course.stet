@@ -6,7 +6,7 @@
 import /alphabet/kind { Kind }
 import /solver/amount { Amount }
 import /solver/graph { Edge, Graph, State }
-import ./target { Straddle, Target }
+import ./target { Target }
 
 internal data Course { kinds: List<Kind>, target: Target }
 
@@ -18,6 +18,8 @@ internal data Position { side: Side, pivot: Int?, latest: Int?, budget: Amount }
 // Every way to begin a draw. With a straddle, there's one for each pivot and each place inside it
 // where the boundary may fall.
 internal fn Course.openings(self) -> List<Position> {
+  claim every opening in result { @is_opening(opening) }
+
   whole = @target.budget()
   straddle = @target.straddle
     else return [Position { side: :tail, pivot: none, latest: none, budget: whole }]
@@ -52,6 +54,9 @@ internal fn Course.can_add(self, side: Side, latest: Int?, kind: Int) -> Bool {
 }
 
 internal fn Course.step(self, position: Position, kind: Int) -> Position {
+  // allow(slow-guard): a kind has only a few roles to compare.
+  require @can_add(position.side, position.latest, kind)
+
   Position { ..position, latest: kind, budget: position.budget.minus(@cost(position.side, kind)) }
 }
 
@@ -81,4 +86,49 @@ fn Course.state(self, side: Side, latest: Int?) -> State {
   }
 
   State { edges }
+}
+
+// The claims about a draw are written in these terms. A row is a list of kinds.
+
+internal spec fn Course.bytes_in(self, row: [Int]) -> Int {
+  row.sum(kind => if 0 <= kind < @kinds.size { @kinds[kind].size.bytes } else { 0 })
+}
+
+internal spec fn Course.code_units_in(self, row: [Int]) -> Int {
+  row.sum(kind => if 0 <= kind < @kinds.size { @kinds[kind].size.code_units } else { 0 })
+}
+
+// In each measure that has a target, the row is the difference between the two budgets.
+internal spec fn Course.spends(self, row: [Int], before: Amount, after: Amount) -> Bool {
+  (@target.bytes is none or @bytes_in(row) == before.bytes - after.bytes)
+    and (@target.code_units is none or @code_units_in(row) == before.code_units - after.code_units)
+    and (@target.characters is none or row.size == before.characters - after.characters)
+}
+
+internal spec fn Course.is_opening(self, position: Position) -> Bool {
+  pivot = position.pivot else return position.side is :tail and position.budget == @target.budget()
+  position.side is :head
+    and position.latest == pivot
+    and @spends([pivot], @target.budget(), position.budget)
+}
+
+internal spec fn Course.may_touch(self, left: Int, right: Int) -> Bool {
+  0 <= left < @kinds.size and 0 <= right < @kinds.size and @kinds[left].can_precede(@kinds[right])
+}
+
+internal spec fn Course.may_add(self, side: Side, latest: Int, kind: Int) -> Bool {
+  if side is :head { @may_touch(kind, latest) } else { @may_touch(latest, kind) }
+}
+
+// Drawing the row from `start` makes no forbidden neighbors touch.
+internal spec fn Course.may_draw(self, start: Position, row: [Int]) -> Bool {
+  (if start.latest is some(latest) and row.size > 0 { @may_add(start.side, latest, row[0]) })
+    and every at in 1..row.size { @may_add(start.side, row[at - 1], row[at]) }
+}
+
+internal spec fn Course.leads(self, start: Position, row: [Int], end: Position) -> Bool {
+  end.side == start.side
+    and end.latest == (if row.size == 0 { start.latest } else { some(row[row.size - 1]) })
+    and @spends(row, start.budget, end.budget)
+    and @may_draw(start, row)
 }

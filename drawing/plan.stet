@@ -1,7 +1,8 @@
 // Works out which mixtures can finish on a target, and draws among them.
 import random { Rng }
 import /alphabet/alphabet { Alphabet, kinds_of }
-import ./course { Course, Position, state_after }
+import /solver/amount { Amount }
+import ./course { Course, Position }
 import ./odds { Odds }
 import ./reach { Reach }
 import ./shuffling { shuffle }
@@ -25,19 +26,36 @@ pub type Plan { course: Course, reach: Reach }
 const sprint_length = 1024
 
 pub fn Plan.new(alphabet: Alphabet, target: Target) -> Plan fails Refusal {
+  claim if succeeds { result.target() == target }
+
   if not target.has_size() { fail :no_size }
   course = Course { kinds: kinds_of(alphabet), target }
   reach = Reach.of(course) else fail :impossible
   Plan { course, reach }
 }
 
+pub fn Plan.target(self) -> Target { @course.target }
+
 pub fn Plan.draw(self, edit rng: Rng) -> Text {
+  claim if @target().bytes is some(bytes) { result.size == bytes }
+  claim if @target().code_units is some(code_units) { result.utf16_size() == code_units }
+
+  kinds = @draw_kinds(edit rng)
   var text = ""
-  for kind in @draw_kinds(edit rng) { @course.kinds[kind].write(edit text, edit rng) }
+  for at, kind in kinds {
+    invariant text.size == @course.bytes_in(kinds[..at])
+    invariant text.utf16_size() == @course.code_units_in(kinds[..at])
+
+    @course.kinds[kind].write(edit text, edit rng)
+  }
+
   text
 }
 
 fn Plan.draw_kinds(self, edit rng: Rng) -> List<Int> {
+  claim @course.spends(result, @target().budget(), Amount {})
+  claim every at in 1..result.size { @course.may_touch(result[at - 1], result[at]) }
+
   var position = @draw_opening(edit rng)
   pivot = position.pivot else return @draw_side(edit position, edit rng)
   head = @draw_side(edit position, edit rng)
@@ -46,6 +64,8 @@ fn Plan.draw_kinds(self, edit rng: Rng) -> List<Int> {
 }
 
 fn Plan.draw_opening(self, edit rng: Rng) -> Position {
+  claim @course.is_opening(result)
+
   openings = @course.openings()
   weights =
     openings.map(opening => opening.pivot.map(pivot => @course.kinds[pivot].weight) else 1.0)
@@ -53,10 +73,18 @@ fn Plan.draw_opening(self, edit rng: Rng) -> Position {
 }
 
 fn Plan.draw_side(self, edit position: Position, edit rng: Rng) -> List<Int> {
+  claim position.has_finished_side() and position.side == old position.side
+  claim @course.spends(result, old position.budget, position.budget)
+  claim @course.may_draw(old position, result)
+
   start = position
   var kinds = List<Int>(), odds = Odds.new(@course, position.side)
   while not position.has_finished_side() {
+    invariant @course.leads(start, kinds, position)
+
     for kind in @sprint(position, edit odds, edit rng) {
+      invariant @course.leads(start, kinds, position)
+
       position = @course.step(position, kind)
       kinds.push(kind)
     }

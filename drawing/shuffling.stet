@@ -6,6 +6,11 @@ import ./course { Course, Position }
 // This is a Fisher-Yates shuffle that takes back any swap that makes forbidden neighbors touch.
 // `kinds` are those that were drawn from `start`.
 internal fn shuffle(course: Course, start: Position, edit kinds: List<Int>, edit rng: Rng) {
+  claim course.bytes_in(kinds) == course.bytes_in(old kinds)
+  claim course.code_units_in(kinds) == course.code_units_in(old kinds)
+  claim kinds.size == old kinds.size
+  claim if course.may_draw(start, old kinds) { course.may_draw(start, kinds) }
+
   for at in reverse 0..kinds.size {
     other = rng.below(at + 1)
     kinds.swap(at, other)

@@ -41,7 +41,7 @@ internal fn Target.cost(self, size: Amount, lead: Int) -> Amount {
   Amount {
     bytes: if @bytes is none { 0 } else { size.bytes },
     code_units: if @code_units is none { 0 } else { size.code_units },
-    characters: if @characters is none { 0 } else { size.characters },
+    characters: if @characters is none { 0 } else { 1 },
     lead,
   }
 }

@@ -67,6 +67,8 @@ fn Search.start_round(edit self, amount: Amount) -> Bool {
   for leftovers in head.leftovers_by_parity {
     for leftover in leftovers {
       rest = amount.minus(leftover)
+
+      // allow(may-not-terminate): each round halves the amount, so there are at most 57.
       if leftover.fits_in(amount) and rest.lead % 2 == 0 and @finish_round(rest) { return true }
     }
   }

@@ -55,6 +55,7 @@ fn Sums.search(self, amount: Amount, edit dead_ends: Set<Amount>) -> Bool {
   if amount.is_zero() { return true }
   if not @cone.has(amount) or dead_ends.has(amount) { return false }
   for leftover in @leftovers_by_parity[amount.parity()] {
+    // allow(may-not-terminate): each round halves the amount, so there are at most 57.
     if leftover.fits_in(amount) and @search(amount.minus(leftover).halved(), edit dead_ends) {
       return true
     }

@@ -5,7 +5,7 @@ import unicode
 
 const emoji = "❤️ 1️⃣ ☝🏽 👍🏽 🇯🇵 👩‍💻 🐈‍⬛ 👩‍⚕️ 👩🏽‍💻 👩🏽‍⚕️ 🏳️‍🌈 ⛹️‍♀️ 👨‍👩‍👧 👨‍👩‍👧‍👦 👩‍❤️‍👨 👩🏽‍❤️‍💋‍👨🏿 👩🏽‍🤝‍👨🏿"
 
-type Missed { bytes: Int }
+data Missed { bytes: Int }
 
 fn main() {
   var sources: List<(Characters, Size)> = [
