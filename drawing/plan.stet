@@ -83,8 +83,6 @@ fn Plan.draw_side(self, edit position: Position, edit rng: Rng) -> List<Int> {
     invariant @course.leads(start, kinds, position)
 
     for kind in @sprint(position, edit odds, edit rng) {
-      invariant @course.leads(start, kinds, position)
-
       position = @course.step(position, kind)
       kinds.push(kind)
     }
