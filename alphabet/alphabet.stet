@@ -1,5 +1,5 @@
 // Sorts a tester's ranges and clusters into kinds.
-import /solver/amount { Amount }
+import ../solver/amount { Amount }
 import ./characters { Characters, seams_of, size_of_character }
 import ./kind { Kind }
 import ./merging { Merger, merger_changes }

@@ -1,5 +1,5 @@
 // Ranges and clusters, which are how a tester names characters.
-import /solver/amount { Amount }
+import ../solver/amount { Amount }
 
 // A range includes both of its ends, and each code point in it is a character, apart from the
 // surrogates. A cluster is one character, however many code points it has.

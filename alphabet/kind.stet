@@ -1,7 +1,7 @@
 // A kind is a group of characters that can stand in for one another. A text is planned as a list of
 // kinds, and its characters are picked last.
 import random { Rng }
-import /solver/amount { Amount }
+import ../solver/amount { Amount }
 import ./characters { Characters, all_have_size, char_at }
 import ./rules { Roles }
 

@@ -3,9 +3,9 @@
 // A text with a straddle is drawn outward from its pivot, which is the character that lies across
 // the boundary. The head is drawn backward from there, and then the tail forward. Any other text is
 // all tail.
-import /alphabet/kind { Kind }
-import /solver/amount { Amount }
-import /solver/graph { Edge, Graph, State }
+import ../alphabet/kind { Kind }
+import ../solver/amount { Amount }
+import ../solver/graph { Edge, Graph, State }
 import ./target { Target }
 
 internal data Course { kinds: List<Kind>, target: Target }

@@ -1,7 +1,7 @@
 // Works out which mixtures can finish on a target, and draws among them.
 import random { Rng }
-import /alphabet/alphabet { Alphabet, kinds_of }
-import /solver/amount { Amount }
+import ../alphabet/alphabet { Alphabet, kinds_of }
+import ../solver/amount { Amount }
 import ./course { Course, Position }
 import ./odds { Odds }
 import ./reach { Reach }

@@ -1,7 +1,7 @@
 // Knows from which positions a draw can still finish on its target.
-import /solver/amount { Amount }
-import /solver/endings { Endings }
-import /solver/joint { Joint }
+import ../solver/amount { Amount }
+import ../solver/endings { Endings }
+import ../solver/joint { Joint }
 import ./course { Course, Position, state_after }
 
 internal type Reach = tail_only(Endings) | both_sides(Joint)

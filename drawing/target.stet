@@ -1,5 +1,5 @@
 // What a tester asks of a text.
-import /solver/amount { Amount }
+import ../solver/amount { Amount }
 
 // Bytes are those of UTF-8, and code units those of UTF-16. A measure that's left out may come to
 // anything.
