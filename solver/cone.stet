@@ -1,6 +1,5 @@
 // A quick test that rules out amounts whose proportions no mixture has, such as five bytes for each
 // character when no character takes more than four.
-import arrays
 import ./amount { Amount }
 
 type Vector = [Int; 4]
@@ -48,7 +47,7 @@ fn walls_around(rays: [Vector]) -> List<Vector> {
     for j in 0..i {
       for k in 0..j {
         normal = perpendicular(corners[i], corners[j], corners[k])
-        for wall in [normal, arrays.map(normal, entry => -entry)] {
+        for wall in [normal, divided(normal, -1)] {
           if rays.all(ray => dot(wall, ray) >= 0) { _ = walls.add(in_lowest_terms(wall)) }
         }
       }
@@ -125,5 +124,9 @@ fn minor(a: Vector, b: Vector, c: Vector, i: Int, j: Int, k: Int) -> Int {
 
 fn in_lowest_terms(wall: Vector) -> Vector {
   divisor = wall[0].gcd(wall[1]).gcd(wall[2]).gcd(wall[3])
-  if divisor == 0 { wall } else { arrays.map(wall, entry => entry / divisor) }
+  if divisor == 0 { wall } else { divided(wall, divisor) }
+}
+
+fn divided(wall: Vector, divisor: Int) -> Vector {
+  [wall[0] / divisor, wall[1] / divisor, wall[2] / divisor, wall[3] / divisor]
 }
