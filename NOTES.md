@@ -13,3 +13,11 @@
 4. If I choose a byte boundary, cutting the text there cuts a character in two.
 5. I'm told that my targets are impossible when no text can meet them, and only then.
 6. A refusal leaves my random generator as it was.
+
+## Other rules
+- Targets come before weights. Characters are drawn by weight for as long as the text can still finish on target, and the rest are whatever the target needs. They are then shuffled. So valid texts aren't all equally likely.
+- With a straddle, the text before the boundary is drawn first and each side is shuffled by itself, so the characters that a target forces tend to come after the boundary.
+- A weight of 0 leaves a source out, even if a target needs it. Where sources overlap, their weights add up.
+- A range gives every code point in it but the surrogates, including controls, noncharacters and unassigned ones.
+- Nothing can straddle byte 0, the end of the text or any byte past it, so such a target is impossible.
+- Unless neighbors may merge, a cluster of several graphemes is never spelled by accident. A character that is the start of such a cluster is never followed by the cluster's next code point: with "&amp;" supplied, "&" never comes before "a".
