@@ -1,15 +1,8 @@
 import exacttext { Alphabet, Characters, Plan, Target }
 import random
+import ./draws { texts }
 
 const letters = Characters.range('a', 'c')
-
-// The different texts that 300 draws give, in order.
-fn texts(alphabet: Alphabet, target: Target) -> List<Text> {
-  plan = Plan.new(alphabet, target)
-  var rng = random.new(1), seen = Set<Text>()
-  for _ in 0..300 { _ = seen.add(plan.draw(edit rng)) }
-  seen.keys().sorted()
-}
 
 test "never_before forbids one order, and never_touch both" {
   alphabet = Alphabet.new(
