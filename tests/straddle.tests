@@ -1,6 +1,8 @@
-import exacttext { Alphabet, Plan, Straddle, Target }
+import exacttext { Alphabet, Characters, Plan, Straddle, Target }
 import random
 import unicode
+import ./draws { texts }
+import ./model { Model }
 
 fn thumbs() -> Alphabet { Alphabet.new([(:range('a', 'z'), 5), (:cluster("👍🏽"), 1)]) }
 
@@ -42,3 +44,35 @@ test "a text of single bytes can't straddle anything" {
 }
 
 expect Plan.new(thumbs(), Target { straddle: :character(5) }) fails :no_size
+
+test "characters of one size are told apart by their seams" {
+  (ideograph, accented) = ("\u{20000}", "\u{438}\u{301}")
+  alphabet = Alphabet.new(
+    each(
+      [(Characters.cluster(ideograph), Size(1)), (:cluster(accented), 1)],
+      [(Characters.cluster(accented), Size(1)), (:cluster(ideograph), 1)],
+    )
+  )
+
+  expect texts(alphabet, Target { bytes: 4, straddle: :code_point(2) }) == [ideograph]
+  expect texts(alphabet, Target { bytes: 4, straddle: :code_point(1) }) == [accented, ideograph]
+  expect texts(alphabet, Target { bytes: 4, straddle: :character(2) }) == [accented, ideograph]
+}
+
+test "every boundary is straddled by exactly the texts that the model gives" {
+  // Each has four bytes and two code units, and its seam at a different place, if it has one.
+  characters: List<Text> = ["\u{20000}", "a\u{20d7}", "\u{438}\u{301}", "\u{2202}x"]
+  alphabet =
+    Alphabet.new(characters.map(text => (Characters.cluster(text), Size(1))), may_merge: true)
+  boundary = Size(each(0..10))
+  target = Target { bytes: 8, straddle: each(Straddle.code_point(boundary), :character(boundary)) }
+
+  expected = Model { characters, forbidden: [], may_merge: true }.rows(2)
+    .filter(row => model.meets(row, target))
+    .map(row => row.join(""))
+  if expected.is_empty() {
+    expect texts(alphabet, target) fails :impossible
+  } else {
+    expect texts(alphabet, target) == expected.sorted()
+  }
+}
