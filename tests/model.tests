@@ -23,9 +23,15 @@ pub fn Model.rows(self, longest: Int) -> List<List<Text>> {
 pub fn Model.allows(self, row: [Text]) -> Bool {
   for at in 1..row.size {
     if @forbidden.any(rule => forbids(rule, row[at - 1], row[at])) { return false }
+    if not @may_merge and @starts_to_spell(row[at - 1], row[at]) { return false }
   }
 
-  @may_merge or visible_characters(row.join("")) == row
+  @may_merge or visible_characters(row.join("")) == row.flat_map(each => visible_characters(each))
+}
+
+// Whether `left` is the start of a longer character, and `right` begins with its next code point.
+fn Model.starts_to_spell(self, left: Str, right: Str) -> Bool {
+  @characters.any(character => character.starts_with(left + right.first_chars(1)))
 }
 
 pub fn visible_characters(text: Str) -> List<Text> {

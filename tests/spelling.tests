@@ -1,0 +1,65 @@
+// A cluster of several graphemes is never spelled by accident.
+import exacttext { Alphabet, Characters, Target }
+import ./draws { draws, texts }
+import ./model { Model }
+
+fn clusters(words: [Text]) -> List<(Characters, Size)> {
+  words.map(word => (Characters.cluster(word), Size(1)))
+}
+
+test "a cluster isn't spelled from a range" {
+  alphabet = Alphabet.new([(:range('c', 'h'), 1), (:cluster("ch"), 1)])
+  drawn = Set.of(draws(alphabet, Target { bytes: 2, characters: 2 }, 1000))
+  expect drawn.size == 6 * 6 - 1 and not drawn.has("ch")
+}
+
+test "a cluster isn't spelled from a shorter one" {
+  alphabet = Alphabet.new(clusters(["ab", "c", "abc"]))
+  expect texts(alphabet, Target { bytes: 3, characters: 2 }) == ["cab"]
+}
+
+test "a cluster may be spelled if neighbors may merge, or if its weight is 0" {
+  halves = clusters(["c", "h"])
+  alphabet = each(
+    Alphabet.new(halves + [(:cluster("ch"), 1)], may_merge: true),
+    Alphabet.new(halves + [(:cluster("ch"), 0)]),
+  )
+
+  expect texts(alphabet, Target { bytes: 2, characters: 2 }) == ["cc", "ch", "hc", "hh"]
+}
+
+// Counts a text's characters as a tester would, by taking the longest one that fits at each place.
+fn count_characters(text: Str, characters: [Text]) -> Int {
+  var rest = text, count = 0
+  while not rest.is_empty() {
+    next = characters.filter(each => rest.starts_with(each)).max_by(each => each.size)
+      else panic("a text is made of its characters")
+    rest = rest[next.size..]
+    count += 1
+  }
+
+  count
+}
+
+// Words are made of these. The third is a grapheme of two code points, which begins with the first.
+const letters: List<Text> = ["a", "é", "a\u{301}", "b"]
+
+type Letter = Int where 0 <= it < 4
+type Word = List<Letter> where 1 <= it.size <= 4
+type Cut = Int where 1 <= it <= 3
+
+test "a text reads back as the characters that were drawn" (word: Word, cut: Cut, other: Word) {
+  // The start of a word is always supplied too, since that is what could spell it.
+  words = [word, word.first_items(cut), other].map(each => each.map(at => letters[at]).join(""))
+  alphabet = Alphabet.new(clusters(words) + [(:range('a', 'b'), 4), (:range('é', 'é'), 2)])
+  characters = Set.of(words + ["a", "b", "é"]).keys()
+
+  for text in texts(alphabet, Target { characters: 5 }) {
+    expect count_characters(text, characters) == 5
+  }
+
+  // Nothing more is kept apart than NOTES.md says.
+  pairs = Model { characters, forbidden: [], may_merge: false }.rows(2).filter(row => row.size == 2)
+  expect Set.of(draws(alphabet, Target { characters: 2 }, 2000))
+    == Set.of(pairs.map(row => row.join("")))
+}
