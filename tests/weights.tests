@@ -1,0 +1,71 @@
+// Weights and spread, on each path by which a character is picked. The seed is fixed, and each
+// margin is about four standard deviations.
+import exacttext { Alphabet, Characters, Target }
+import ./draws { draws }
+
+fn times(drawn: [Text], wanted: Str) -> Int { drawn.count(text => text == wanted) }
+
+test "the character across the boundary is picked by weight" {
+  alphabet = Alphabet.new([(:cluster("é"), 9), (:cluster("中"), 1)])
+  drawn = draws(alphabet, Target { characters: 1, straddle: :code_point(1) }, 2000)
+  expect 1745 < times(drawn, "é") < 1855
+}
+
+test "each place inside a character is a chance for it to lie across the boundary" {
+  alphabet = Alphabet.new([(:cluster("a"), 50), (:cluster("é"), 3), (:cluster("😀"), 1)])
+  drawn = draws(alphabet, Target { characters: 20, straddle: :code_point(10) }, 3000)
+  expect 1390 < drawn.count(text => text.bytes[9..].starts_with("é")) < 1610
+  for start in 7..=9 {
+    expect 420 < drawn.count(text => text.bytes[start..].starts_with("😀")) < 580
+  }
+}
+
+test "a character that has to come last is picked by weight" {
+  (stop, comma) = (Characters.cluster("。"), Characters.cluster("、"))
+  anything = Characters.range('a', '。')
+  alphabet = Alphabet.new(
+    [(:cluster("a"), 1), (stop, 900), (comma, 100)],
+    [:never_before(stop, anything), :never_before(comma, anything)],
+  )
+
+  drawn = draws(alphabet, Target { bytes: 12, characters: 10 }, 1000)
+  expect 860 < times(drawn, "aaaaaaaaa。") < 940
+  expect times(drawn, "aaaaaaaaa。") + times(drawn, "aaaaaaaaa、") == 1000
+}
+
+test "characters follow their weights on both sides of the boundary" {
+  alphabet = Alphabet.new([(:cluster("a"), 9), (:cluster("é"), 1)])
+  text = draws(alphabet, Target { bytes: 22_000, straddle: :code_point(11_000) }, 1)[0]
+  for side in [text[..10_999], text[11_001..]] { expect 885 < side.count("é") < 1115 }
+}
+
+test "forced characters are spread through each side of the boundary" {
+  // The side that isn't empty has to have 500 of each character.
+  alphabet = Alphabet.new([(:cluster("a"), 1000), (:cluster("é"), 1)])
+  target = Target { bytes: 1502, characters: 1001, straddle: :code_point(each(1, 1501)) }
+  expect 218 < draws(alphabet, target, 1)[0].first_chars(500).count("é") < 282
+}
+
+test "a forced character is as likely at one place as at another" {
+  alphabet = Alphabet.new([(:cluster("a"), 1000), (:cluster("é"), 1)])
+  drawn = draws(alphabet, Target { bytes: 5, characters: 4 }, 2000)
+  for text in ["éaaa", "aéaa", "aaéa", "aaaé"] { expect 420 < times(drawn, text) < 580 }
+}
+
+test "a range's weight is shared evenly, and overlapping weights add up" {
+  // The surrogates get no share, and the rule splits the range into kinds without forbidding a
+  // pair.
+  alphabet = Alphabet.new(
+    [(:range('\u{d7fd}', '\u{e001}'), 5), (:range('\u{e001}', '\u{e002}'), 4), (:cluster("a"), 1)],
+    [:never_before(:cluster("\u{d7fe}"), :range('z', 'z'))],
+  )
+
+  text = draws(alphabet, Target { characters: 10_000 }, 1)[0]
+  for char in "a\u{d7fd}\u{d7fe}\u{d7ff}\u{e000}".chars { expect 880 < text.count("{char}") < 1120 }
+  expect 2815 < text.count("\u{e001}") < 3185 and 1840 < text.count("\u{e002}") < 2160
+}
+
+test "a weight of 0 leaves a source out, even if the target needs it" {
+  alphabet = Alphabet.new([(:cluster("a"), 1), (each(:cluster("é"), :range('é', 'ü')), 0)])
+  expect draws(alphabet, Target { bytes: 2, characters: 1 }, 1) fails :impossible
+}
