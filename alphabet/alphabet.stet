@@ -1,11 +1,18 @@
 // Sorts a tester's ranges and clusters into kinds.
 import ../solver/amount { Amount }
-import ./characters { Characters, seams_of, size_of_character }
+import ./characters { Characters, seams_of, size_of_character, supplies }
 import ./kind { Kind }
 import ./merging { Merger, merger_changes }
 import ./rules { Pair, Roles, Rule, pairs_of, pairs_that_spell, role_changes }
 
-pub type Alphabet { kinds: List<Kind> }
+// `sources` is what the tester gave, which only claims read.
+pub type Alphabet { kinds: List<Kind>, sources: ProofOnly<List<(Characters, Size)>> }
+  // The kinds have all of the tester's characters, and no others.
+  claim every character: Text { have(@kinds, character) == supplies(@sources, character) }
+
+spec fn have(kinds: [Kind], character: [u8]) -> Bool {
+  any kind in kinds { kind.includes(character) }
+}
 
 // This isn't a method, so that the package's users don't see it.
 pub fn kinds_of(alphabet: Alphabet) -> [Kind] { alphabet.kinds }
@@ -33,27 +40,44 @@ pub fn Alphabet.new(
   forbidden: [Rule] = [],
   may_merge: Bool = false,
 ) -> Alphabet fails InvalidAlphabet {
+  claim if succeeds { result.sources == sources }
+
   if sources.find_where(((source, _)) => source.is_empty()) is some(at) { fail :empty_source(at) }
   check_rules(forbidden, sources)
 
   used = sources.filter(((_, weight)) => weight > 0)
   var pairs = forbidden.flat_map(rule => pairs_of(rule))
-  if may_merge { return Alphabet { kinds: sort_into_kinds(used, pairs, []) } }
+  if may_merge {
+    return Alphabet { kinds: sort_into_kinds(used, pairs, []), sources: proof_only(sources) }
+  }
 
   for (source, _) in used {
     pairs.append(pairs_that_spell(source, start => is_supplied(start, used)))
   }
 
-  Alphabet { kinds: sort_into_kinds(used, pairs, Merger.all) }
+  Alphabet { kinds: sort_into_kinds(used, pairs, Merger.all), sources: proof_only(sources) }
 }
 
 fn sort_into_kinds(sources: [(Characters, Size)], pairs: [Pair], mergers: [Merger]) -> List<Kind> {
+  proved require every source in sources { source.1 > 0 and not source.0.is_empty() }
+  claim every character: Text { have(result, character) == supplies(sources, character) }
+
   starts = role_changes(pairs)
   var kinds = Map<(Amount, List<Int>, Roles), Kind>()
-  for (source, weight) in sources {
+  for done, (source, weight) in sources {
+    invariant every character: Text {
+      have(kinds.values(), character) == supplies(sources[..done], character)
+    }
+
     runs = source.runs(merger_changes(source, mergers) + copy starts)
     count = runs.sum(run => character_count(run))
-    for run in runs {
+    for at, run in runs {
+      invariant every character: Text {
+        have(kinds.values(), character)
+          == (supplies(sources[..done], character)
+            or any each in runs[..at] { each.includes(character) })
+      }
+
       size = size_of_character(run.first())
       seams = seams_of(run.first())
       roles = Roles.of(run.first(), pairs, mergers)

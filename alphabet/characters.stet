@@ -5,6 +5,27 @@ import ../solver/amount { Amount }
 // surrogates. A cluster is one character, however many code points it has.
 pub type Characters = range(Char, Char) | cluster(Text)
 
+// What that means, for claims.
+pub spec fn Characters.includes(self, character: [u8]) -> Bool {
+  match self {
+    :range(first, last) =>
+      is_utf8(character) and utf8_chars(character) is [only] and Int(first) <= only <= Int(last)
+    :cluster(text) => character == text
+  }
+}
+
+// Whether a source that has some weight includes this character.
+pub spec fn supplies(sources: [(Characters, Size)], character: [u8]) -> Bool {
+  any source in sources { source.1 > 0 and source.0.includes(character) }
+}
+
+internal spec fn Characters.is_within(self, outer: Characters) -> Bool {
+  match outer {
+    :range(low, high) => self is :range(first, last) and low <= first <= last <= high
+    :cluster(_) => self == outer
+  }
+}
+
 const first_surrogate = 0xd800
 const after_surrogates = 0xe000
 
@@ -35,9 +56,26 @@ internal fn Characters.has(self, character: Str) -> Bool {
 // Splits a range into runs that each have one width and no surrogates. A run also begins at each of
 // `starts`. A cluster is left whole.
 internal fn Characters.runs(self, starts: [Int]) -> List<Characters> {
+  claim if not @is_empty() {
+    every run in result { run.is_within(self) }
+  }
+
+  claim every character: Text {
+    if @includes(character) {
+      any run in result { run.includes(character) }
+    }
+  }
+
   :range(first, last) = self else return [self]
   var runs = List<Characters>(), run_first = first
   for code in (starts + width_starts).sorted() {
+    invariant every character: Text {
+      if @includes(character) {
+        Characters.range(run_first, last).includes(character)
+          or any run in runs { run.includes(character) }
+      }
+    }
+
     if Int(run_first) < code <= Int(last) and Char.of(u32(code)) is some(next) {
       end = if code == after_surrogates { first_surrogate } else { code }
       runs.push(:range(run_first, char_at(end - 1)))

@@ -17,12 +17,21 @@ pub type Kind {
 // `weight_before` is the total weight of the earlier members.
 data Member { run: Characters, weight_before: F64 }
 
+pub spec fn Kind.includes(self, character: [u8]) -> Bool {
+  any member in @members { member.run.includes(character) }
+}
+
 pub fn Kind.new(size: Amount, take seams: List<Int>, take roles: Roles) -> Kind {
+  claim every character: Text { not result.includes(character) }
+
   Kind { size, seams, roles }
 }
 
 pub fn Kind.add(edit self, take run: Characters, weight: F64) {
   require all_have_size(run, @size)
+  claim every character: Text {
+    @includes(character) == ((old self).includes(character) or run.includes(character))
+  }
 
   @members.push(Member { run, weight_before: @weight })
   @weight += weight
