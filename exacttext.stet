@@ -12,6 +12,7 @@ import ./alphabet/alphabet as alphabets
 import ./alphabet/characters
 import ./alphabet/rules
 import ./drawing/plan
+import ./drawing/promise { Reading }
 import ./drawing/target as targets
 
 // `:range(first, last)` or `:cluster(text)`.
@@ -38,6 +39,10 @@ pub type Refusal = plan.Refusal
 pub fn draw(alphabet: Alphabet, target: Target, edit rng: Rng) -> Text fails Refusal {
   claim if succeeds and target.bytes is some(bytes) { result.size == bytes }
   claim if succeeds and target.code_units is some(code_units) { result.utf16_size() == code_units }
+  claim if succeeds {
+    any reading: Reading { reading.is_valid(result, alphabet, target) }
+  }
+
   claim if fails { identical(rng, old rng) }
 
   Plan.new(alphabet, target).draw(edit rng)

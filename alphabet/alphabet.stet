@@ -14,6 +14,8 @@ spec fn have(kinds: [Kind], character: [u8]) -> Bool {
   any kind in kinds { kind.includes(character) }
 }
 
+pub spec fn Alphabet.supplies(self, character: [u8]) -> Bool { supplies(@sources, character) }
+
 // This isn't a method, so that the package's users don't see it.
 pub fn kinds_of(alphabet: Alphabet) -> [Kind] { alphabet.kinds }
 
@@ -40,7 +42,9 @@ pub fn Alphabet.new(
   forbidden: [Rule] = [],
   may_merge: Bool = false,
 ) -> Alphabet fails InvalidAlphabet {
-  claim if succeeds { result.sources == sources }
+  claim if succeeds {
+    every character: Text { result.supplies(character) == supplies(sources, character) }
+  }
 
   if sources.find_where(((source, _)) => source.is_empty()) is some(at) { fail :empty_source(at) }
   check_rules(forbidden, sources)

@@ -43,6 +43,7 @@ pub fn Kind.can_precede(self, next: Kind) -> Bool { @roles.can_precede(next.role
 pub fn Kind.write(self, edit text: Text, edit rng: Rng) {
   claim text.size == old text.size + @size.bytes
   claim text.utf16_size() == (old text).utf16_size() + @size.code_units
+  claim text.bytes[..old text.size] == (old text).bytes and @includes(text.bytes[old text.size..])
 
   point = rng.float() * @weight
   at = @members.partition_point(member => member.weight_before <= point) - 1

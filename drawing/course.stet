@@ -132,3 +132,7 @@ internal spec fn Course.leads(self, start: Position, row: [Int], end: Position) 
     and @spends(row, start.budget, end.budget)
     and @may_draw(start, row)
 }
+
+internal spec fn Course.has(self, kind: Int, character: [u8]) -> Bool {
+  0 <= kind < @kinds.size and @kinds[kind].includes(character)
+}

@@ -4,6 +4,7 @@ import ../alphabet/alphabet { Alphabet, kinds_of }
 import ../solver/amount { Amount }
 import ./course { Course, Position }
 import ./odds { Odds }
+import ./promise { Reading }
 import ./reach { Reach }
 import ./shuffling { shuffle }
 import ./target { Target }
@@ -20,35 +21,47 @@ pub Refusal is Shown {
 }
 
 // A plan only exists for a target that can be met, so drawing from one can't fail.
-pub type Plan { course: Course, reach: Reach }
+pub type Plan { course: Course, reach: Reach, alphabet: ProofOnly<Alphabet> }
+  claim identical(@course.kinds, kinds_of(@alphabet))
 
 // How many steps are guessed before the solver is asked about them.
 const sprint_length = 1024
 
 pub fn Plan.new(alphabet: Alphabet, target: Target) -> Plan fails Refusal {
-  claim if succeeds { result.target() == target }
+  claim if succeeds {
+    result.target() == target and identical(result.drawn_from(), alphabet)
+  }
 
   if not target.has_size() { fail :no_size }
   course = Course { kinds: kinds_of(alphabet), target }
   reach = Reach.of(course) else fail :impossible
-  Plan { course, reach }
+  Plan { course, reach, alphabet: proof_only(alphabet) }
 }
 
 pub fn Plan.target(self) -> Target { @course.target }
 
+pub spec fn Plan.drawn_from(self) -> Alphabet { @alphabet }
+
 pub fn Plan.draw(self, edit rng: Rng) -> Text {
   claim if @target().bytes is some(bytes) { result.size == bytes }
   claim if @target().code_units is some(code_units) { result.utf16_size() == code_units }
+  claim any reading: Reading { reading.is_valid(result, @drawn_from(), @target()) }
 
   kinds = @draw_kinds(edit rng)
   var text = ""
+  spec var characters: List<List<u8>> = []
   for at, kind in kinds {
     invariant text.size == @course.bytes_in(kinds[..at])
     invariant text.utf16_size() == @course.code_units_in(kinds[..at])
+    invariant characters.size == at and characters.flat_map(character => character) == text.bytes
+    invariant every i in 0..at { @course.has(kinds[i], characters[i]) }
 
+    spec start = text.size
     @course.kinds[kind].write(edit text, edit rng)
+    spec characters += [text.bytes[start..]]
   }
 
+  prove Reading { characters }.is_valid(text, @alphabet, @target())
   text
 }
 
