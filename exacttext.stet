@@ -39,6 +39,10 @@ pub type Refusal = plan.Refusal
 pub fn draw(alphabet: Alphabet, target: Target, edit rng: Rng) -> Text fails Refusal {
   claim if succeeds and target.bytes is some(bytes) { result.size == bytes }
   claim if succeeds and target.code_units is some(code_units) { result.utf16_size() == code_units }
+  claim if succeeds and target.straddle is some(:code_point(cut)) {
+    cut < result.size and not result.is_boundary(cut)
+  }
+
   claim if succeeds {
     any reading: Reading { reading.is_valid(result, alphabet, target) }
   }

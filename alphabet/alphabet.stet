@@ -73,6 +73,8 @@ fn sort_into_kinds(sources: [(Characters, Size)], pairs: [Pair], mergers: [Merge
       have(kinds.values(), character) == supplies(sources[..done], character)
     }
 
+    invariant every key, kind in kinds { key.1 == kind.seams }
+
     runs = source.runs(merger_changes(source, mergers) + copy starts)
     count = runs.sum(run => character_count(run))
     for at, run in runs {
@@ -82,8 +84,11 @@ fn sort_into_kinds(sources: [(Characters, Size)], pairs: [Pair], mergers: [Merge
             or any each in runs[..at] { each.includes(character) })
       }
 
+      invariant every key, kind in kinds { key.1 == kind.seams }
+
       size = size_of_character(run.first())
       seams = seams_of(run.first())
+      proof characters.first_has_the_seams(run, seams)
       roles = Roles.of(run.first(), pairs, mergers)
       share = F64(character_count(run)) / F64(count)
 

@@ -40,6 +40,8 @@ internal fn Characters.is_empty(self) -> Bool {
 }
 
 internal fn Characters.first(self) -> Text {
+  claim if self is :range(first, _) { result.bytes == utf8_of(Int(first)) }
+
   match self {
     :range(first, _) => "{first}"
     :cluster(text) => text
@@ -95,12 +97,20 @@ pub fn size_of_character(character: Str) -> Amount {
 
 // The byte offsets at which one of a character's code points ends and the next begins.
 pub fn seams_of(character: Str) -> List<Int> {
+  claim are_seams(result, character)
+  claim every at in result { 0 < at < character.size }
+
   var seams = List<Int>()
   for at in 1..character.size {
     if character.is_boundary(at) { seams.push(at) }
   }
 
   seams
+}
+
+// In UTF-8, the bytes from 0x80 to 0xbf are those that don't begin a code point.
+pub spec fn are_seams(seams: [Int], character: [u8]) -> Bool {
+  every at in 1..character.size { seams.has(at) == not (0x80 <= character[at] <= 0xbf) }
 }
 
 // Whether every one of these characters has this size.
@@ -110,5 +120,22 @@ pub fn all_have_size(characters: Characters, size: Amount) -> Bool {
       and last.utf8_size() == size.bytes
       and size.code_units == (if size.bytes == 4 { 2 } else { 1 })
     :cluster(text) => text.size == size.bytes and text.utf16_size() == size.code_units
+  }
+}
+
+pub spec fn all_have_seams(characters: Characters, seams: [Int]) -> Bool {
+  match characters {
+    :range(_, _) => seams.size == 0
+    :cluster(text) => are_seams(seams, text)
+  }
+}
+
+pub proof fn first_has_the_seams(run: Characters, seams: [Int]) {
+  require are_seams(seams, run.first()), every at in seams { 0 < at < run.first().size }
+  claim all_have_seams(run, seams)
+
+  if run is :range(first, _) and seams.size > 0 {
+    prove seams.has(seams[0])
+    prove 0x80 <= utf8_of(Int(first))[seams[0]] <= 0xbf
   }
 }

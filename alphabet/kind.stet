@@ -2,7 +2,7 @@
 // kinds, and its characters are picked last.
 import random { Rng }
 import ../solver/amount { Amount }
-import ./characters { Characters, all_have_size, char_at }
+import ./characters { Characters, all_have_seams, all_have_size, are_seams, char_at }
 import ./rules { Roles }
 
 pub type Kind {
@@ -13,6 +13,7 @@ pub type Kind {
   members: List<Member> = [],
 }
   claim every member in @members { all_have_size(member.run, @size) }
+  claim every member in @members { all_have_seams(member.run, @seams) }
 
 // `weight_before` is the total weight of the earlier members.
 data Member { run: Characters, weight_before: F64 }
@@ -29,6 +30,7 @@ pub fn Kind.new(size: Amount, take seams: List<Int>, take roles: Roles) -> Kind 
 
 pub fn Kind.add(edit self, take run: Characters, weight: F64) {
   require all_have_size(run, @size)
+  proved require all_have_seams(run, @seams)
   claim every character: Text {
     @includes(character) == ((old self).includes(character) or run.includes(character))
   }
@@ -44,6 +46,7 @@ pub fn Kind.write(self, edit text: Text, edit rng: Rng) {
   claim text.size == old text.size + @size.bytes
   claim text.utf16_size() == (old text).utf16_size() + @size.code_units
   claim text.bytes[..old text.size] == (old text).bytes and @includes(text.bytes[old text.size..])
+  claim are_seams(@seams, text.bytes[old text.size..])
 
   point = rng.float() * @weight
   at = @members.partition_point(member => member.weight_before <= point) - 1

@@ -105,11 +105,28 @@ internal spec fn Course.spends(self, row: [Int], before: Amount, after: Amount) 
     and (@target.characters is none or row.size == before.characters - after.characters)
 }
 
+// The row's character at `at` lies across the boundary, as the straddle asks.
+internal spec fn Course.straddles(self, row: [Int], at: Int) -> Bool {
+  straddle = @target.straddle else return false
+  0 <= at < row.size and @may_cut(row[at], straddle.boundary() - @bytes_in(row[..at]))
+}
+
+// The boundary may fall `lead` bytes into a character of this kind.
+spec fn Course.may_cut(self, kind: Int, lead: Int) -> Bool {
+  0 <= kind < @kinds.size
+    and 0 < lead < @kinds[kind].size.bytes
+    and (if @target.straddle is some(:code_point(_)) { not @kinds[kind].seams.has(lead) })
+}
+
 internal spec fn Course.is_opening(self, position: Position) -> Bool {
-  pivot = position.pivot else return position.side is :tail and position.budget == @target.budget()
+  pivot = position.pivot
+    else return @target.straddle is none
+      and position.side is :tail
+      and position.budget == @target.budget()
   position.side is :head
     and position.latest == pivot
     and @spends([pivot], @target.budget(), position.budget)
+    and @may_cut(pivot, @target.budget().lead - position.budget.lead)
 }
 
 internal spec fn Course.may_touch(self, left: Int, right: Int) -> Bool {
@@ -130,6 +147,7 @@ internal spec fn Course.leads(self, start: Position, row: [Int], end: Position) 
   end.side == start.side
     and end.latest == (if row.size == 0 { start.latest } else { some(row[row.size - 1]) })
     and @spends(row, start.budget, end.budget)
+    and (if start.side is :head { @bytes_in(row) == start.budget.lead - end.budget.lead })
     and @may_draw(start, row)
 }
 

@@ -45,6 +45,10 @@ pub spec fn Plan.drawn_from(self) -> Alphabet { @alphabet }
 pub fn Plan.draw(self, edit rng: Rng) -> Text {
   claim if @target().bytes is some(bytes) { result.size == bytes }
   claim if @target().code_units is some(code_units) { result.utf16_size() == code_units }
+  claim if @target().straddle is some(:code_point(cut)) {
+    cut < result.size and not result.is_boundary(cut)
+  }
+
   claim any reading: Reading { reading.is_valid(result, @drawn_from(), @target()) }
 
   kinds = @draw_kinds(edit rng)
@@ -55,6 +59,15 @@ pub fn Plan.draw(self, edit rng: Rng) -> Text {
     invariant text.utf16_size() == @course.code_units_in(kinds[..at])
     invariant characters.size == at and characters.flat_map(character => character) == text.bytes
     invariant every i in 0..at { @course.has(kinds[i], characters[i]) }
+    invariant every i in 0..=at {
+      characters[..i].sum(earlier => earlier.size) == @course.bytes_in(kinds[..i])
+    }
+
+    invariant if @target().straddle is some(:code_point(cut)) {
+      every i in 0..at {
+        if @course.straddles(kinds, i) { cut < text.size and 0x80 <= text.bytes[cut] <= 0xbf }
+      }
+    }
 
     spec start = text.size
     @course.kinds[kind].write(edit text, edit rng)
@@ -68,12 +81,18 @@ pub fn Plan.draw(self, edit rng: Rng) -> Text {
 fn Plan.draw_kinds(self, edit rng: Rng) -> List<Int> {
   claim @course.spends(result, @target().budget(), Amount {})
   claim every at in 1..result.size { @course.may_touch(result[at - 1], result[at]) }
+  claim if @target().straddle is not none {
+    any at in 0..result.size { @course.straddles(result, at) }
+  }
 
   var position = @draw_opening(edit rng)
   pivot = position.pivot else return @draw_side(edit position, edit rng)
   head = @draw_side(edit position, edit rng)
   position = Position { ..position, side: :tail, latest: pivot }
-  head.reversed() + [pivot] + @draw_side(edit position, edit rng)
+  row = head.reversed() + [pivot] + @draw_side(edit position, edit rng)
+  prove row[..head.size] == head.reversed()
+  prove if @target().straddle is not none { @course.straddles(row, head.size) }
+  row
 }
 
 fn Plan.draw_opening(self, edit rng: Rng) -> Position {
@@ -89,6 +108,7 @@ fn Plan.draw_side(self, edit position: Position, edit rng: Rng) -> List<Int> {
   claim position.has_finished_side() and position.side == old position.side
   claim @course.spends(result, old position.budget, position.budget)
   claim @course.may_draw(old position, result)
+  claim if position.side is :head { @course.bytes_in(result) == old position.budget.lead }
 
   start = position
   var kinds = List<Int>(), odds = Odds.new(@course, position.side)
