@@ -3,15 +3,61 @@ import ../solver/amount { Amount }
 import ./characters { Characters, seams_of, size_of_character, supplies }
 import ./kind { Kind }
 import ./merging { Merger, merger_changes }
-import ./rules { Pair, Roles, Rule, pairs_of, pairs_that_spell, role_changes }
+import ./rules { Pair, Roles, Rule, forbid, pairs_of, pairs_that_spell, role_changes }
 
-// `sources` is what the tester gave, which only claims read.
-pub type Alphabet { kinds: List<Kind>, sources: ProofOnly<List<(Characters, Size)>> }
+// The other fields are what `kinds` was made from, which only claims read.
+pub type Alphabet {
+  kinds: List<Kind>,
+  sources: ProofOnly<List<(Characters, Size)>>,
+  forbidden: ProofOnly<List<Rule>>,
+  pairs: ProofOnly<List<Pair>>,
+}
   // The kinds have all of the tester's characters, and no others.
   claim every character: Text { have(@kinds, character) == supplies(@sources, character) }
+  // Each character has its kind's roles, and there are roles for every rule.
+  claim have_their_roles(@kinds, @pairs) and rules.cover(@pairs, @forbidden)
 
 spec fn have(kinds: [Kind], character: [u8]) -> Bool {
   any kind in kinds { kind.includes(character) }
+}
+
+spec fn have_their_roles(kinds: [Kind], pairs: [Pair]) -> Bool {
+  every kind in kinds {
+    every character: Text {
+      if kind.includes(character) { kind.roles.suit(character, pairs) }
+    }
+  }
+}
+
+// If one kind can precede another, then any of its characters may precede any of the other's.
+pub proof fn kinds_speak_for_characters(
+  alphabet: Alphabet,
+  a: Int,
+  b: Int,
+  left: Text,
+  right: Text,
+) {
+  spec kinds = kinds_of(alphabet)
+
+  require 0 <= a < kinds.size, 0 <= b < kinds.size
+  require kinds[a].includes(left), kinds[b].includes(right), kinds[a].can_precede(kinds[b])
+
+  claim not alphabet.forbids(left, right)
+
+  prove kinds[a].roles.suit(left, alphabet.pairs)
+  prove kinds[b].roles.suit(right, alphabet.pairs)
+  rules.roles_keep_apart(
+    left,
+    right,
+    kinds[a].roles,
+    kinds[b].roles,
+    alphabet.pairs,
+    alphabet.forbidden,
+  )
+}
+
+pub spec fn Alphabet.forbids(self, left: [u8], right: [u8]) -> Bool {
+  forbid(@forbidden, left, right)
 }
 
 pub spec fn Alphabet.supplies(self, character: [u8]) -> Bool { supplies(@sources, character) }
@@ -46,25 +92,40 @@ pub fn Alphabet.new(
     every character: Text { result.supplies(character) == supplies(sources, character) }
   }
 
+  claim if succeeds {
+    every left: Text {
+      every right: Text {
+        result.forbids(left, right) == forbid(forbidden, left, right)
+      }
+    }
+  }
+
   if sources.find_where(((source, _)) => source.is_empty()) is some(at) { fail :empty_source(at) }
   check_rules(forbidden, sources)
 
   used = sources.filter(((_, weight)) => weight > 0)
   var pairs = forbidden.flat_map(rule => pairs_of(rule))
-  if may_merge {
-    return Alphabet { kinds: sort_into_kinds(used, pairs, []), sources: proof_only(sources) }
+  if not may_merge {
+    for (source, _) in used {
+      invariant rules.cover(pairs, forbidden)
+
+      pairs.append(pairs_that_spell(source, start => is_supplied(start, used)))
+    }
   }
 
-  for (source, _) in used {
-    pairs.append(pairs_that_spell(source, start => is_supplied(start, used)))
+  kinds = sort_into_kinds(used, pairs, if may_merge { [] } else { Merger.all })
+  Alphabet {
+    kinds,
+    sources: proof_only(sources),
+    forbidden: proof_only(forbidden),
+    pairs: proof_only(pairs),
   }
-
-  Alphabet { kinds: sort_into_kinds(used, pairs, Merger.all), sources: proof_only(sources) }
 }
 
 fn sort_into_kinds(sources: [(Characters, Size)], pairs: [Pair], mergers: [Merger]) -> List<Kind> {
   proved require every source in sources { source.1 > 0 and not source.0.is_empty() }
   claim every character: Text { have(result, character) == supplies(sources, character) }
+  claim have_their_roles(result, pairs)
 
   starts = role_changes(pairs)
   var kinds = Map<(Amount, List<Int>, Roles), Kind>()
@@ -73,7 +134,8 @@ fn sort_into_kinds(sources: [(Characters, Size)], pairs: [Pair], mergers: [Merge
       have(kinds.values(), character) == supplies(sources[..done], character)
     }
 
-    invariant every key, kind in kinds { key.1 == kind.seams }
+    invariant every key, kind in kinds { key.1 == kind.seams and key.2 == kind.roles }
+    invariant have_their_roles(kinds.values(), pairs)
 
     runs = source.runs(merger_changes(source, mergers) + copy starts)
     count = runs.sum(run => character_count(run))
@@ -84,12 +146,14 @@ fn sort_into_kinds(sources: [(Characters, Size)], pairs: [Pair], mergers: [Merge
             or any each in runs[..at] { each.includes(character) })
       }
 
-      invariant every key, kind in kinds { key.1 == kind.seams }
+      invariant every key, kind in kinds { key.1 == kind.seams and key.2 == kind.roles }
+      invariant have_their_roles(kinds.values(), pairs)
 
       size = size_of_character(run.first())
       seams = seams_of(run.first())
       proof characters.first_has_the_seams(run, seams)
       roles = Roles.of(run.first(), pairs, mergers)
+      proof rules.roles_hold_through_run(run, roles, pairs, starts, run.first())
       share = F64(character_count(run)) / F64(count)
 
       // allow(slow-guard): checking its size reads a cluster just once more.

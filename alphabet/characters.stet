@@ -26,6 +26,11 @@ internal spec fn Characters.is_within(self, outer: Characters) -> Bool {
   }
 }
 
+// Whether this is a range that has both `code` and something before it.
+internal spec fn Characters.crosses(self, code: Int) -> Bool {
+  self is :range(first, last) and Int(first) < code <= Int(last)
+}
+
 const first_surrogate = 0xd800
 const after_surrogates = 0xe000
 
@@ -41,9 +46,13 @@ internal fn Characters.is_empty(self) -> Bool {
 
 internal fn Characters.first(self) -> Text {
   claim if self is :range(first, _) { result.bytes == utf8_of(Int(first)) }
+  claim if not @is_empty() { @includes(result) }
 
   match self {
-    :range(first, _) => "{first}"
+    :range(first, _) => {
+      proof utf8_one(Int(first))
+      "{first}"
+    }
     :cluster(text) => text
   }
 }
@@ -68,9 +77,24 @@ internal fn Characters.runs(self, starts: [Int]) -> List<Characters> {
     }
   }
 
+  claim every run in result {
+    every start in starts { not run.crosses(start) }
+  }
+
   :range(first, last) = self else return [self]
   var runs = List<Characters>(), run_first = first
-  for code in (starts + width_starts).sorted() {
+  codes = (starts + width_starts).sorted()
+  prove codes.has(after_surrogates)
+  prove every start in starts { codes.has(start) }
+  for done, code in codes {
+    invariant every run in runs {
+      every each in codes { not run.crosses(each) }
+    }
+
+    invariant every i in 0..done {
+      first_surrogate <= codes[i] < after_surrogates or not (Int(run_first) < codes[i] <= Int(last))
+    }
+
     invariant every character: Text {
       if @includes(character) {
         Characters.range(run_first, last).includes(character)

@@ -9,9 +9,55 @@ import ./merging { Merger }
 // or last one of a cluster. A cluster in a rule is compared with the whole character.
 pub type Rule = never_touch(Characters, Characters) | never_before(Characters, Characters)
 
+// What that means, for claims. The code below shares nothing with these four.
+pub spec fn Rule.forbids(self, left: [u8], right: [u8]) -> Bool {
+  match self {
+    :never_before(a, b) => ends_in(left, a) and starts_in(right, b)
+    :never_touch(a, b) =>
+      (ends_in(left, a) and starts_in(right, b)) or (ends_in(left, b) and starts_in(right, a))
+  }
+}
+
+pub spec fn forbid(rules: [Rule], left: [u8], right: [u8]) -> Bool {
+  any rule in rules { rule.forbids(left, right) }
+}
+
+spec fn ends_in(character: [u8], named: Characters) -> Bool {
+  match named {
+    :range(low, high) =>
+      utf8_chars(character).last() is some(code) and Int(low) <= code <= Int(high)
+    :cluster(text) => character == text
+  }
+}
+
+spec fn starts_in(character: [u8], named: Characters) -> Bool {
+  match named {
+    :range(low, high) =>
+      utf8_chars(character).first() is some(code) and Int(low) <= code <= Int(high)
+    :cluster(text) => character == text
+  }
+}
+
 pub data Pair { left: Characters, right: Characters }
 
+pub spec fn Pair.forbids(self, left: [u8], right: [u8]) -> Bool {
+  ends_in(left, @left) and starts_in(right, @right)
+}
+
+// The pairs forbid all that the rules do.
+pub spec fn cover(pairs: [Pair], rules: [Rule]) -> Bool {
+  every rule in rules {
+    match rule {
+      :never_before(left, right) => pairs.has(Pair { left, right })
+      :never_touch(a, b) =>
+        pairs.has(Pair { left: a, right: b }) and pairs.has(Pair { left: b, right: a })
+    }
+  }
+}
+
 pub fn pairs_of(rule: Rule) -> List<Pair> {
+  claim cover(result, [rule])
+
   match rule {
     :never_touch(a, b) => [Pair { left: a, right: b }, Pair { left: b, right: a }]
     :never_before(left, right) => [Pair { left, right }]
@@ -39,15 +85,30 @@ pub fn pairs_that_spell(source: Characters, is_supplied: fn(Str) -> Bool) -> Lis
 // numbered after the forbidden pairs.
 pub data Roles { left_in: List<Int>, right_in: List<Int> }
 
+// These are the character's roles in the pairs, with none missing and none too many.
+pub spec fn Roles.suit(self, character: [u8], pairs: [Pair]) -> Bool {
+  every at, pair in pairs {
+    @left_in.has(at) == ends_in(character, pair.left)
+      and @right_in.has(at) == starts_in(character, pair.right)
+  }
+}
+
 pub fn Roles.of(character: Str, pairs: [Pair], mergers: [Merger]) -> Roles {
+  claim result.suit(character, pairs)
+
   chars = character.char_list()
   var roles = Roles { left_in: [], right_in: [] }
   for at, pair in pairs {
+    invariant roles.suit(character, pairs[..at])
+    invariant every role in roles.left_in + roles.right_in { role < at }
+
     if matches(pair.left, character, chars[chars.size - 1]) { roles.left_in.push(at) }
     if matches(pair.right, character, chars[0]) { roles.right_in.push(at) }
   }
 
   for at, merger in mergers {
+    invariant roles.suit(character, pairs)
+
     if merger.has_left(character) { roles.left_in.push(pairs.size + at) }
     if merger.has_right(character) { roles.right_in.push(pairs.size + at) }
   }
@@ -61,6 +122,10 @@ pub fn Roles.can_precede(self, next: Roles) -> Bool {
 
 // The code points whose roles may differ from those of the code point before.
 pub fn role_changes(pairs: [Pair]) -> List<Int> {
+  claim every pair in pairs {
+    has_edges(result, pair.left) and has_edges(result, pair.right)
+  }
+
   pairs.flat_map(pair => bounds(pair.left) + bounds(pair.right))
 }
 
@@ -72,8 +137,68 @@ fn matches(half: Characters, character: Str, touching: Char) -> Bool {
 }
 
 fn bounds(half: Characters) -> List<Int> {
+  claim has_edges(result, half)
+
   match half {
     :range(first, last) => [Int(first), Int(last) + 1]
     :cluster(text) => if text.char_list() is [only] { [Int(only), Int(only) + 1] } else { [] }
   }
+}
+
+// `codes` has each code point at which `half` begins or ceases to match.
+pub spec fn has_edges(codes: [Int], half: Characters) -> Bool {
+  match half {
+    :range(low, high) => codes.has(Int(low)) and codes.has(Int(high) + 1)
+    :cluster(text) => if utf8_chars(text) is [only] { codes.has(only) and codes.has(only + 1) }
+  }
+}
+
+// If a run crosses no edge of a pair, all of its characters have the same roles.
+pub proof fn roles_hold_through_run(
+  run: Characters,
+  roles: Roles,
+  pairs: [Pair],
+  edges: [Int],
+  sample: Text,
+) {
+  require every pair in pairs { has_edges(edges, pair.left) and has_edges(edges, pair.right) }
+  require every edge in edges { not run.crosses(edge) }
+  require run.includes(sample), roles.suit(sample, pairs)
+  claim every character: Text {
+    if run.includes(character) { roles.suit(character, pairs) }
+  }
+
+  prove every character: Text {
+    if run.includes(character) { roles.suit(character, pairs) }
+  } by {
+    prove every pair in pairs {
+      ends_in(character, pair.left) == ends_in(sample, pair.left)
+        and starts_in(character, pair.right) == starts_in(sample, pair.right)
+    } by {
+      matches_alike(run, pair.left, edges, sample, character)
+      matches_alike(run, pair.right, edges, sample, character)
+    }
+  }
+}
+
+proof fn matches_alike(run: Characters, half: Characters, edges: [Int], a: Text, b: Text) {
+  require has_edges(edges, half), every edge in edges { not run.crosses(edge) }
+  require run.includes(a), run.includes(b)
+  claim ends_in(a, half) == ends_in(b, half) and starts_in(a, half) == starts_in(b, half)
+
+  utf8_back(a, b)
+}
+
+pub proof fn roles_keep_apart(
+  left: [u8],
+  right: [u8],
+  a: Roles,
+  b: Roles,
+  pairs: [Pair],
+  rules: [Rule],
+) {
+  require cover(pairs, rules), a.suit(left, pairs), b.suit(right, pairs), a.can_precede(b)
+  claim not forbid(rules, left, right)
+
+  prove every pair in pairs { not pair.forbids(left, right) }
 }

@@ -1,6 +1,6 @@
 // Works out which mixtures can finish on a target, and draws among them.
 import random { Rng }
-import ../alphabet/alphabet { Alphabet, kinds_of }
+import ../alphabet/alphabet { Alphabet, kinds_of, kinds_speak_for_characters }
 import ../solver/amount { Amount }
 import ./course { Course, Position }
 import ./odds { Odds }
@@ -72,6 +72,18 @@ pub fn Plan.draw(self, edit rng: Rng) -> Text {
     spec start = text.size
     @course.kinds[kind].write(edit text, edit rng)
     spec characters += [text.bytes[start..]]
+  }
+
+  prove every at in 1..characters.size {
+    not @alphabet.forbids(characters[at - 1], characters[at])
+  } by {
+    kinds_speak_for_characters(
+      @alphabet,
+      kinds[at - 1],
+      kinds[at],
+      characters[at - 1],
+      characters[at],
+    )
   }
 
   prove Reading { characters }.is_valid(text, @alphabet, @target())

@@ -9,6 +9,9 @@ pub spec data Reading { characters: List<List<u8>> }
 pub spec fn Reading.is_valid(self, text: [u8], alphabet: Alphabet, target: Target) -> Bool {
   @characters.flat_map(character => character) == text
     and every character in @characters { alphabet.supplies(character) }
+    and every at in 1..@characters.size {
+      not alphabet.forbids(@characters[at - 1], @characters[at])
+    }
     and (if target.characters is some(count) { @characters.size == count })
     and (if target.straddle is some(straddle) { @cuts_a_character(straddle) })
 }
