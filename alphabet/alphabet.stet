@@ -2,7 +2,7 @@
 import ../solver/amount { Amount }
 import ./characters { Characters, seams_of, size_of_character, supplies }
 import ./kind { Kind }
-import ./merging { Merger, merger_changes }
+import ./merging { Merger, merger_changes, would_merge }
 import ./rules { Pair, Roles, Rule, forbid, pairs_of, pairs_that_spell, role_changes }
 
 // The other fields are what `kinds` was made from, which only claims read.
@@ -11,20 +11,21 @@ pub type Alphabet {
   sources: ProofOnly<List<(Characters, Size)>>,
   forbidden: ProofOnly<List<Rule>>,
   pairs: ProofOnly<List<Pair>>,
+  mergers: ProofOnly<List<Merger>>,
 }
   // The kinds have all of the tester's characters, and no others.
   claim every character: Text { have(@kinds, character) == supplies(@sources, character) }
   // Each character has its kind's roles, and there are roles for every rule.
-  claim have_their_roles(@kinds, @pairs) and rules.cover(@pairs, @forbidden)
+  claim have_their_roles(@kinds, @pairs, @mergers) and rules.cover(@pairs, @forbidden)
 
 spec fn have(kinds: [Kind], character: [u8]) -> Bool {
   any kind in kinds { kind.includes(character) }
 }
 
-spec fn have_their_roles(kinds: [Kind], pairs: [Pair]) -> Bool {
+spec fn have_their_roles(kinds: [Kind], pairs: [Pair], mergers: [Merger]) -> Bool {
   every kind in kinds {
     every character: Text {
-      if kind.includes(character) { kind.roles.suit(character, pairs) }
+      if kind.includes(character) { kind.roles.suit(character, pairs, mergers) }
     }
   }
 }
@@ -44,20 +45,22 @@ pub proof fn kinds_speak_for_characters(
 
   claim not alphabet.forbids(left, right)
 
-  prove kinds[a].roles.suit(left, alphabet.pairs)
-  prove kinds[b].roles.suit(right, alphabet.pairs)
+  prove kinds[a].roles.suit(left, alphabet.pairs, alphabet.mergers)
+  prove kinds[b].roles.suit(right, alphabet.pairs, alphabet.mergers)
   rules.roles_keep_apart(
     left,
     right,
     kinds[a].roles,
     kinds[b].roles,
     alphabet.pairs,
+    alphabet.mergers,
     alphabet.forbidden,
   )
 }
 
 pub spec fn Alphabet.forbids(self, left: [u8], right: [u8]) -> Bool {
-  forbid(@forbidden, left, right)
+  opaque
+  forbid(@forbidden, left, right) or would_merge(@mergers, left, right)
 }
 
 pub spec fn Alphabet.supplies(self, character: [u8]) -> Bool { supplies(@sources, character) }
@@ -95,7 +98,9 @@ pub fn Alphabet.new(
   claim if succeeds {
     every left: Text {
       every right: Text {
-        result.forbids(left, right) == forbid(forbidden, left, right)
+        result.forbids(left, right)
+          == (forbid(forbidden, left, right)
+            or (not may_merge and would_merge(Merger.all, left, right)))
       }
     }
   }
@@ -113,19 +118,21 @@ pub fn Alphabet.new(
     }
   }
 
-  kinds = sort_into_kinds(used, pairs, if may_merge { [] } else { Merger.all })
+  mergers: [Merger] = if may_merge { [] } else { Merger.all }
+  kinds = sort_into_kinds(used, pairs, mergers)
   Alphabet {
     kinds,
     sources: proof_only(sources),
     forbidden: proof_only(forbidden),
     pairs: proof_only(pairs),
+    mergers: proof_only(mergers),
   }
 }
 
 fn sort_into_kinds(sources: [(Characters, Size)], pairs: [Pair], mergers: [Merger]) -> List<Kind> {
   proved require every source in sources { source.1 > 0 and not source.0.is_empty() }
   claim every character: Text { have(result, character) == supplies(sources, character) }
-  claim have_their_roles(result, pairs)
+  claim have_their_roles(result, pairs, mergers)
 
   starts = role_changes(pairs)
   var kinds = Map<(Amount, List<Int>, Roles), Kind>()
@@ -135,9 +142,10 @@ fn sort_into_kinds(sources: [(Characters, Size)], pairs: [Pair], mergers: [Merge
     }
 
     invariant every key, kind in kinds { key.1 == kind.seams and key.2 == kind.roles }
-    invariant have_their_roles(kinds.values(), pairs)
+    invariant have_their_roles(kinds.values(), pairs, mergers)
 
-    runs = source.runs(merger_changes(source, mergers) + copy starts)
+    changes = merger_changes(source, mergers)
+    runs = source.runs(copy changes + copy starts)
     count = runs.sum(run => character_count(run))
     for at, run in runs {
       invariant every character: Text {
@@ -147,13 +155,14 @@ fn sort_into_kinds(sources: [(Characters, Size)], pairs: [Pair], mergers: [Merge
       }
 
       invariant every key, kind in kinds { key.1 == kind.seams and key.2 == kind.roles }
-      invariant have_their_roles(kinds.values(), pairs)
+      invariant have_their_roles(kinds.values(), pairs, mergers)
 
       size = size_of_character(run.first())
       seams = seams_of(run.first())
       proof characters.first_has_the_seams(run, seams)
       roles = Roles.of(run.first(), pairs, mergers)
-      proof rules.roles_hold_through_run(run, roles, pairs, starts, run.first())
+      proof merging.run_merges_alike(run, source, changes, mergers)
+      proof rules.roles_hold_through_run(run, run.first(), roles, pairs, starts, mergers)
       share = F64(character_count(run)) / F64(count)
 
       // allow(slow-guard): checking its size reads a cluster just once more.

@@ -1,7 +1,7 @@
 // Which characters may not be neighbors.
 import unicode
 import ./characters { Characters }
-import ./merging { Merger }
+import ./merging { Merger, merge_alike, would_merge }
 
 // `never_before(a, b)` forbids a directly followed by b, and `never_touch` forbids both orders.
 //
@@ -85,21 +85,33 @@ pub fn pairs_that_spell(source: Characters, is_supplied: fn(Str) -> Bool) -> Lis
 // numbered after the forbidden pairs.
 pub data Roles { left_in: List<Int>, right_in: List<Int> }
 
-// These are the character's roles in the pairs, with none missing and none too many.
-pub spec fn Roles.suit(self, character: [u8], pairs: [Pair]) -> Bool {
+// These are the character's roles, with none missing and none too many.
+pub spec fn Roles.suit(self, character: [u8], pairs: [Pair], mergers: [Merger]) -> Bool {
+  opaque
+  @suit_pairs(character, pairs) and @suit_mergers(character, mergers, pairs.size)
+}
+
+spec fn Roles.suit_pairs(self, character: [u8], pairs: [Pair]) -> Bool {
   every at, pair in pairs {
     @left_in.has(at) == ends_in(character, pair.left)
       and @right_in.has(at) == starts_in(character, pair.right)
   }
 }
 
+spec fn Roles.suit_mergers(self, character: [u8], mergers: [Merger], first: Int) -> Bool {
+  every at, merger in mergers {
+    @left_in.has(first + at) == merger.is_left(character)
+      and @right_in.has(first + at) == merger.is_right(character)
+  }
+}
+
 pub fn Roles.of(character: Str, pairs: [Pair], mergers: [Merger]) -> Roles {
-  claim result.suit(character, pairs)
+  claim result.suit(character, pairs, mergers)
 
   chars = character.char_list()
   var roles = Roles { left_in: [], right_in: [] }
   for at, pair in pairs {
-    invariant roles.suit(character, pairs[..at])
+    invariant roles.suit_pairs(character, pairs[..at])
     invariant every role in roles.left_in + roles.right_in { role < at }
 
     if matches(pair.left, character, chars[chars.size - 1]) { roles.left_in.push(at) }
@@ -107,7 +119,9 @@ pub fn Roles.of(character: Str, pairs: [Pair], mergers: [Merger]) -> Roles {
   }
 
   for at, merger in mergers {
-    invariant roles.suit(character, pairs)
+    invariant roles.suit_pairs(character, pairs)
+    invariant roles.suit_mergers(character, mergers[..at], pairs.size)
+    invariant every role in roles.left_in + roles.right_in { role < pairs.size + at }
 
     if merger.has_left(character) { roles.left_in.push(pairs.size + at) }
     if merger.has_right(character) { roles.right_in.push(pairs.size + at) }
@@ -153,23 +167,25 @@ pub spec fn has_edges(codes: [Int], half: Characters) -> Bool {
   }
 }
 
-// If a run crosses no edge of a pair, all of its characters have the same roles.
+// If a run crosses no edge of a pair and merges alike throughout, then all of its characters have
+// the roles of any one of them.
 pub proof fn roles_hold_through_run(
   run: Characters,
+  sample: Text,
   roles: Roles,
   pairs: [Pair],
   edges: [Int],
-  sample: Text,
+  mergers: [Merger],
 ) {
   require every pair in pairs { has_edges(edges, pair.left) and has_edges(edges, pair.right) }
   require every edge in edges { not run.crosses(edge) }
-  require run.includes(sample), roles.suit(sample, pairs)
-  claim every character: Text {
-    if run.includes(character) { roles.suit(character, pairs) }
+  require every character: Text {
+    if run.includes(character) { merge_alike(sample, character, mergers) }
   }
 
-  prove every character: Text {
-    if run.includes(character) { roles.suit(character, pairs) }
+  require run.includes(sample), roles.suit(sample, pairs, mergers)
+  claim every character: Text {
+    if run.includes(character) { roles.suit(character, pairs, mergers) }
   } by {
     prove every pair in pairs {
       ends_in(character, pair.left) == ends_in(sample, pair.left)
@@ -178,6 +194,10 @@ pub proof fn roles_hold_through_run(
       matches_alike(run, pair.left, edges, sample, character)
       matches_alike(run, pair.right, edges, sample, character)
     }
+
+    prove merge_alike(sample, character, mergers)
+    prove roles.suit_pairs(character, pairs)
+    prove roles.suit_mergers(character, mergers, pairs.size)
   }
 }
 
@@ -195,10 +215,14 @@ pub proof fn roles_keep_apart(
   a: Roles,
   b: Roles,
   pairs: [Pair],
+  mergers: [Merger],
   rules: [Rule],
 ) {
-  require cover(pairs, rules), a.suit(left, pairs), b.suit(right, pairs), a.can_precede(b)
-  claim not forbid(rules, left, right)
+  require cover(pairs, rules),
+    a.suit(left, pairs, mergers),
+    b.suit(right, pairs, mergers),
+    a.can_precede(b)
+  claim not forbid(rules, left, right) and not would_merge(mergers, left, right)
 
   prove every pair in pairs { not pair.forbids(left, right) }
 }
