@@ -45,8 +45,6 @@ pub proof fn kinds_speak_for_characters(
 
   claim not alphabet.forbids(left, right)
 
-  prove kinds[a].roles.suit(left, alphabet.pairs, alphabet.mergers)
-  prove kinds[b].roles.suit(right, alphabet.pairs, alphabet.mergers)
   rules.roles_keep_apart(
     left,
     right,

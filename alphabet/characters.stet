@@ -49,10 +49,7 @@ internal fn Characters.first(self) -> Text {
   claim if not @is_empty() { @includes(result) }
 
   match self {
-    :range(first, _) => {
-      proof utf8_one(Int(first))
-      "{first}"
-    }
+    :range(first, _) => "{first}"
     :cluster(text) => text
   }
 }
@@ -84,22 +81,9 @@ internal fn Characters.runs(self, starts: [Int]) -> List<Characters> {
   :range(first, last) = self else return [self]
   var runs = List<Characters>(), run_first = first
   codes = (starts + width_starts).sorted()
-  prove codes.has(after_surrogates)
-  prove every start in starts { codes.has(start) }
   for done, code in codes {
-    invariant every run in runs {
-      every each in codes { not run.crosses(each) }
-    }
-
     invariant every i in 0..done {
       first_surrogate <= codes[i] < after_surrogates or not (Int(run_first) < codes[i] <= Int(last))
-    }
-
-    invariant every character: Text {
-      if @includes(character) {
-        Characters.range(run_first, last).includes(character)
-          or any run in runs { run.includes(character) }
-      }
     }
 
     if Int(run_first) < code <= Int(last) and Char.of(u32(code)) is some(next) {
@@ -157,9 +141,4 @@ pub spec fn all_have_seams(characters: Characters, seams: [Int]) -> Bool {
 pub proof fn first_has_the_seams(run: Characters, seams: [Int]) {
   require are_seams(seams, run.first()), every at in seams { 0 < at < run.first().size }
   claim all_have_seams(run, seams)
-
-  if run is :range(first, _) and seams.size > 0 {
-    prove seams.has(seams[0])
-    prove 0x80 <= utf8_of(Int(first))[seams[0]] <= 0xbf
-  }
 }

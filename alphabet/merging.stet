@@ -46,7 +46,6 @@ pub fn merger_changes(source: Characters, mergers: [Merger]) -> List<Int> {
   :range(first, last) = source else return []
   var changes = List<Int>(), previous = signature(first, mergers)
   for code in Int(first) + 1..=Int(last) {
-    invariant are_changes(changes, first, code - 1, mergers)
     invariant every change in changes { change < code }
     invariant every char: Char {
       if first <= char and Int(char) < code and not changes.any(change => change > Int(char)) {
@@ -69,9 +68,7 @@ fn signature(char: Char, mergers: [Merger]) -> Int {
 
   character = "{char}"
   var bits = 0
-  for at, merger in mergers {
-    invariant bits == bits_of(character, mergers[..at])
-
+  for merger in mergers {
     bits = 4 * bits + 2 * Int(merger.has_left(character)) + Int(merger.has_right(character))
   }
 
@@ -145,8 +142,6 @@ pub proof fn run_merges_alike(
       char = character.char_list()[0]
       utf8_one(Int(char))
       utf8_back(character, utf8_of(Int(char)))
-      prove character == "{char}"
-      prove run.first() == "{first}"
       same_bits(run.first(), character, mergers)
     }
   }

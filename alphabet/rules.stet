@@ -186,27 +186,7 @@ pub proof fn roles_hold_through_run(
   require run.includes(sample), roles.suit(sample, pairs, mergers)
   claim every character: Text {
     if run.includes(character) { roles.suit(character, pairs, mergers) }
-  } by {
-    prove every pair in pairs {
-      ends_in(character, pair.left) == ends_in(sample, pair.left)
-        and starts_in(character, pair.right) == starts_in(sample, pair.right)
-    } by {
-      matches_alike(run, pair.left, edges, sample, character)
-      matches_alike(run, pair.right, edges, sample, character)
-    }
-
-    prove merge_alike(sample, character, mergers)
-    prove roles.suit_pairs(character, pairs)
-    prove roles.suit_mergers(character, mergers, pairs.size)
   }
-}
-
-proof fn matches_alike(run: Characters, half: Characters, edges: [Int], a: Text, b: Text) {
-  require has_edges(edges, half), every edge in edges { not run.crosses(edge) }
-  require run.includes(a), run.includes(b)
-  claim ends_in(a, half) == ends_in(b, half) and starts_in(a, half) == starts_in(b, half)
-
-  utf8_back(a, b)
 }
 
 pub proof fn roles_keep_apart(
@@ -223,6 +203,4 @@ pub proof fn roles_keep_apart(
     b.suit(right, pairs, mergers),
     a.can_precede(b)
   claim not forbid(rules, left, right) and not would_merge(mergers, left, right)
-
-  prove every pair in pairs { not pair.forbids(left, right) }
 }
