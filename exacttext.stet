@@ -43,6 +43,8 @@ pub fn draw(alphabet: Alphabet, target: Target, edit rng: Rng) -> Text fails Ref
     cut < result.size and not result.is_boundary(cut)
   }
 
+  // It's a row of the tester's characters, each one whole, with the count and the straddle that the
+  // target asks for, and with no forbidden neighbors.
   claim if succeeds {
     any reading: Reading { reading.is_valid(result, alphabet, target) }
   }

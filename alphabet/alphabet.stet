@@ -18,49 +18,13 @@ pub type Alphabet {
   // Each character has its kind's roles, and there are roles for every rule.
   claim have_their_roles(@kinds, @pairs, @mergers) and rules.cover(@pairs, @forbidden)
 
-spec fn have(kinds: [Kind], character: [u8]) -> Bool {
-  any kind in kinds { kind.includes(character) }
-}
-
-spec fn have_their_roles(kinds: [Kind], pairs: [Pair], mergers: [Merger]) -> Bool {
-  every kind in kinds {
-    every character: Text {
-      if kind.includes(character) { kind.roles.suit(character, pairs, mergers) }
-    }
-  }
-}
-
-// If one kind can precede another, then any of its characters may precede any of the other's.
-pub proof fn kinds_speak_for_characters(
-  alphabet: Alphabet,
-  a: Int,
-  b: Int,
-  left: Text,
-  right: Text,
-) {
-  spec kinds = kinds_of(alphabet)
-
-  require 0 <= a < kinds.size, 0 <= b < kinds.size
-  require kinds[a].includes(left), kinds[b].includes(right), kinds[a].can_precede(kinds[b])
-
-  claim not alphabet.forbids(left, right)
-
-  rules.roles_keep_apart(
-    left,
-    right,
-    kinds[a].roles,
-    kinds[b].roles,
-    alphabet.pairs,
-    alphabet.mergers,
-    alphabet.forbidden,
-  )
-}
-
+// Whether a rule forbids these neighbors, or they would merge and may not.
 pub spec fn Alphabet.forbids(self, left: [u8], right: [u8]) -> Bool {
   opaque
   forbid(@forbidden, left, right) or would_merge(@mergers, left, right)
 }
 
+// Whether this is one of the tester's characters.
 pub spec fn Alphabet.supplies(self, character: [u8]) -> Bool { supplies(@sources, character) }
 
 // This isn't a method, so that the package's users don't see it.
@@ -139,6 +103,7 @@ fn sort_into_kinds(sources: [(Characters, Size)], pairs: [Pair], mergers: [Merge
       have(kinds.values(), character) == supplies(sources[..done], character)
     }
 
+    // A run only joins a kind whose seams and roles are its own.
     invariant every key, kind in kinds { key.1 == kind.seams and key.2 == kind.roles }
     invariant have_their_roles(kinds.values(), pairs, mergers)
 
@@ -194,4 +159,44 @@ fn character_count(run: Characters) -> Int {
     :range(first, last) => Int(last) - Int(first) + 1
     :cluster(_) => 1
   }
+}
+
+// The rest is for proofs.
+
+spec fn have(kinds: [Kind], character: [u8]) -> Bool {
+  any kind in kinds { kind.includes(character) }
+}
+
+spec fn have_their_roles(kinds: [Kind], pairs: [Pair], mergers: [Merger]) -> Bool {
+  every kind in kinds {
+    every character: Text {
+      if kind.includes(character) { kind.roles.suit(character, pairs, mergers) }
+    }
+  }
+}
+
+// If one kind can precede another, then any of its characters may precede any of the other's.
+pub proof fn kinds_speak_for_characters(
+  alphabet: Alphabet,
+  a: Int,
+  b: Int,
+  left: Text,
+  right: Text,
+) {
+  spec kinds = kinds_of(alphabet)
+
+  require 0 <= a < kinds.size, 0 <= b < kinds.size
+  require kinds[a].includes(left), kinds[b].includes(right), kinds[a].can_precede(kinds[b])
+
+  claim not alphabet.forbids(left, right)
+
+  rules.roles_keep_apart(
+    left,
+    right,
+    kinds[a].roles,
+    kinds[b].roles,
+    alphabet.pairs,
+    alphabet.mergers,
+    alphabet.forbidden,
+  )
 }

@@ -138,6 +138,7 @@ pub spec fn all_have_seams(characters: Characters, seams: [Int]) -> Bool {
   }
 }
 
+// A run has the seams of its first character, since a single code point has none.
 pub proof fn first_has_the_seams(run: Characters, seams: [Int]) {
   require are_seams(seams, run.first()), every at in seams { 0 < at < run.first().size }
   claim all_have_seams(run, seams)

@@ -75,6 +75,8 @@ fn signature(char: Char, mergers: [Merger]) -> Int {
   bits
 }
 
+// The rest is for proofs.
+
 // `has_left` and `has_right`, for a proof's bytes.
 pub spec fn Merger.is_left(self, character: [u8]) -> Bool {
   is_utf8(character) and character.size <= Size.max_items() and @has_left(character)
@@ -95,6 +97,7 @@ pub spec fn merge_alike(a: [u8], b: [u8], mergers: [Merger]) -> Bool {
   }
 }
 
+// What `signature` returns.
 spec fn bits_of(character: [u8], mergers: [Merger]) -> Int {
   merger = mergers.last() else return 0
   4 * bits_of(character, mergers[..mergers.size - 1])
@@ -102,7 +105,7 @@ spec fn bits_of(character: [u8], mergers: [Merger]) -> Int {
     + (if merger.is_right(character) { 1 } else { 0 })
 }
 
-pub proof fn same_bits(a: [u8], b: [u8], mergers: [Merger]) {
+proof fn same_bits(a: [u8], b: [u8], mergers: [Merger]) {
   require bits_of(a, mergers) == bits_of(b, mergers)
   claim merge_alike(a, b, mergers)
 
@@ -123,6 +126,7 @@ pub spec fn are_changes(changes: [Int], first: Char, last: Int, mergers: [Merger
   }
 }
 
+// A run that crosses none of its source's changes merges alike throughout.
 pub proof fn run_merges_alike(
   run: Characters,
   source: Characters,

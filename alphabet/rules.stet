@@ -9,7 +9,7 @@ import ./merging { Merger, merge_alike, would_merge }
 // or last one of a cluster. A cluster in a rule is compared with the whole character.
 pub type Rule = never_touch(Characters, Characters) | never_before(Characters, Characters)
 
-// What that means, for claims. The code below shares nothing with these four.
+// What that means, for claims. The code doesn't use these, so a slip in it can't change them.
 pub spec fn Rule.forbids(self, left: [u8], right: [u8]) -> Bool {
   match self {
     :never_before(a, b) => ends_in(left, a) and starts_in(right, b)
@@ -40,21 +40,6 @@ spec fn starts_in(character: [u8], named: Characters) -> Bool {
 
 pub data Pair { left: Characters, right: Characters }
 
-pub spec fn Pair.forbids(self, left: [u8], right: [u8]) -> Bool {
-  ends_in(left, @left) and starts_in(right, @right)
-}
-
-// The pairs forbid all that the rules do.
-pub spec fn cover(pairs: [Pair], rules: [Rule]) -> Bool {
-  every rule in rules {
-    match rule {
-      :never_before(left, right) => pairs.has(Pair { left, right })
-      :never_touch(a, b) =>
-        pairs.has(Pair { left: a, right: b }) and pairs.has(Pair { left: b, right: a })
-    }
-  }
-}
-
 pub fn pairs_of(rule: Rule) -> List<Pair> {
   claim cover(result, [rule])
 
@@ -84,26 +69,6 @@ pub fn pairs_that_spell(source: Characters, is_supplied: fn(Str) -> Bool) -> Lis
 // The numbers of the pairs in which a character is the left half, and the right half. Mergers are
 // numbered after the forbidden pairs.
 pub data Roles { left_in: List<Int>, right_in: List<Int> }
-
-// These are the character's roles, with none missing and none too many.
-pub spec fn Roles.suit(self, character: [u8], pairs: [Pair], mergers: [Merger]) -> Bool {
-  opaque
-  @suit_pairs(character, pairs) and @suit_mergers(character, mergers, pairs.size)
-}
-
-spec fn Roles.suit_pairs(self, character: [u8], pairs: [Pair]) -> Bool {
-  every at, pair in pairs {
-    @left_in.has(at) == ends_in(character, pair.left)
-      and @right_in.has(at) == starts_in(character, pair.right)
-  }
-}
-
-spec fn Roles.suit_mergers(self, character: [u8], mergers: [Merger], first: Int) -> Bool {
-  every at, merger in mergers {
-    @left_in.has(first + at) == merger.is_left(character)
-      and @right_in.has(first + at) == merger.is_right(character)
-  }
-}
 
 pub fn Roles.of(character: Str, pairs: [Pair], mergers: [Merger]) -> Roles {
   claim result.suit(character, pairs, mergers)
@@ -159,6 +124,39 @@ fn bounds(half: Characters) -> List<Int> {
   }
 }
 
+// The rest is for proofs.
+
+// The pairs forbid all that the rules do.
+pub spec fn cover(pairs: [Pair], rules: [Rule]) -> Bool {
+  every rule in rules {
+    match rule {
+      :never_before(left, right) => pairs.has(Pair { left, right })
+      :never_touch(a, b) =>
+        pairs.has(Pair { left: a, right: b }) and pairs.has(Pair { left: b, right: a })
+    }
+  }
+}
+
+// These are the character's roles, with none missing and none too many.
+pub spec fn Roles.suit(self, character: [u8], pairs: [Pair], mergers: [Merger]) -> Bool {
+  opaque
+  @suit_pairs(character, pairs) and @suit_mergers(character, mergers, pairs.size)
+}
+
+spec fn Roles.suit_pairs(self, character: [u8], pairs: [Pair]) -> Bool {
+  every at, pair in pairs {
+    @left_in.has(at) == ends_in(character, pair.left)
+      and @right_in.has(at) == starts_in(character, pair.right)
+  }
+}
+
+spec fn Roles.suit_mergers(self, character: [u8], mergers: [Merger], first: Int) -> Bool {
+  every at, merger in mergers {
+    @left_in.has(first + at) == merger.is_left(character)
+      and @right_in.has(first + at) == merger.is_right(character)
+  }
+}
+
 // `codes` has each code point at which `half` begins or ceases to match.
 pub spec fn has_edges(codes: [Int], half: Characters) -> Bool {
   match half {
@@ -189,6 +187,7 @@ pub proof fn roles_hold_through_run(
   }
 }
 
+// Characters whose roles let them touch break no rule, and don't merge.
 pub proof fn roles_keep_apart(
   left: [u8],
   right: [u8],

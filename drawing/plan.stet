@@ -21,6 +21,7 @@ pub Refusal is Shown {
 }
 
 // A plan only exists for a target that can be met, so drawing from one can't fail.
+// Only claims read `alphabet`.
 pub type Plan { course: Course, reach: Reach, alphabet: ProofOnly<Alphabet> }
   claim identical(@course.kinds, kinds_of(@alphabet))
 
@@ -53,6 +54,8 @@ pub fn Plan.draw(self, edit rng: Rng) -> Text {
 
   kinds = @draw_kinds(edit rng)
   var text = ""
+
+  // The reading that the last claim asks for is what each write adds.
   spec var characters: List<List<u8>> = []
   for at, kind in kinds {
     invariant text.size == @course.bytes_in(kinds[..at])
