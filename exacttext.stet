@@ -50,6 +50,8 @@ pub fn draw(alphabet: Alphabet, target: Target, edit rng: Rng) -> Text fails Ref
   }
 
   claim if fails { identical(rng, old rng) }
+  claim (fails :no_size)
+    == (target.bytes is none and target.code_units is none and target.characters is none)
 
   Plan.new(alphabet, target).draw(edit rng)
 }

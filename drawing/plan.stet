@@ -33,6 +33,9 @@ pub fn Plan.new(alphabet: Alphabet, target: Target) -> Plan fails Refusal {
     result.target() == target and identical(result.drawn_from(), alphabet)
   }
 
+  claim (fails :no_size)
+    == (target.bytes is none and target.code_units is none and target.characters is none)
+
   if not target.has_size() { fail :no_size }
   course = Course { kinds: kinds_of(alphabet), target }
   reach = Reach.of(course) else fail :impossible

@@ -28,6 +28,11 @@ test "huge parts don't overflow" {
   expect Cone.around(parts).has(Amount { bytes: 1 << 56, lead: 1 << 56 })
 }
 
+test "a huge part isn't lost when cones are joined" {
+  huge = Amount { bytes: largest_part + 1, characters: 1 }
+  expect Cone.around([huge]).joined(Cone.around([Amount { bytes: 1, characters: 1 }])).has(huge)
+}
+
 test "a part of no size doesn't take the place of the others" {
   part = Amount { characters: 1 }
   expect Cone.around([]).joined(Cone.around([Amount {}, part])).has(part)

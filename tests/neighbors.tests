@@ -1,4 +1,4 @@
-import exacttext { Alphabet, Characters, Plan, Target }
+import exacttext { Alphabet, Characters, Plan, Rule, Target }
 import random
 import ./draws { texts }
 
@@ -41,6 +41,24 @@ test "a rule that can match nothing is refused" {
     [(letters, 1)],
     [:never_before(:cluster(each("ab", "d", "")), letters)],
   ) fails :unknown_cluster(0)
+}
+
+test "a refusal says which rule is at fault" {
+  good = Rule.never_touch(letters, letters)
+  expect Alphabet.new(
+    [(letters, 1)],
+    [good, :never_before(:range('c', 'a'), letters)],
+  ) fails :backward_rule(1)
+  expect Alphabet.new(
+    [(letters, 1)],
+    [good, good, :never_touch(letters, :cluster("d"))],
+  ) fails :unknown_cluster(2)
+}
+
+test "a rule may name a cluster whose weight is 0" {
+  alphabet =
+    Alphabet.new([(letters, 1), (:cluster("-"), 0)], [:never_touch(:cluster("-"), letters)])
+  expect texts(alphabet, Target { bytes: 1 }) == ["a", "b", "c"]
 }
 
 test "neighbors that would merge are kept apart, unless they may merge" {
