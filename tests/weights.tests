@@ -69,3 +69,29 @@ test "a weight of 0 leaves a source out, even if the target needs it" {
   alphabet = Alphabet.new([(:cluster("a"), 1), (each(:cluster("é"), :range('é', 'ü')), 0)])
   expect draws(alphabet, Target { bytes: 2, characters: 1 }, 1) fails :impossible
 }
+
+test "all of a long range is drawn from" {
+  alphabet = Alphabet.new([(:range('\u{4e00}', '\u{8dff}'), 1)])
+  chars = draws(alphabet, Target { characters: 8000 }, 1)[0].char_list()
+  for quarter in 0..4 {
+    expect 1845 < chars.count(char => (Int(char) - 0x4e00) / 0x1000 == quarter) < 2155
+  }
+}
+
+test "forced characters are spread through all of a long text" {
+  alphabet = Alphabet.new([(:cluster("a"), 1000), (:cluster("é"), 1)])
+  chars = draws(alphabet, Target { bytes: 15_000, characters: 10_000 }, 1)[0].char_list()
+  for tenth in chars.chunks(1000) { expect 440 < tenth.count(char => char == 'é') < 560 }
+}
+
+test "a character that can't come first keeps its weight afterward" {
+  // Only "x" can make the size odd, and it can only come first.
+  alphabet = Alphabet.new(
+    [(:cluster("x"), 1), (:cluster("é"), 1), (:cluster("😀"), 1)],
+    [:never_before(:range('x', '😀'), :cluster("x"))],
+  )
+
+  for text in draws(alphabet, Target { bytes: 3001 }, 20) {
+    expect text.starts_with("x") and 415 < text.count("é") < 585
+  }
+}
