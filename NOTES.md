@@ -5,6 +5,7 @@
 - **Does a weight belong to a range, or to each code point in it?** Here it belongs to the whole range, so that 20,000 ideographs don't drown 26 letters.
 - **Must a cluster be one visible character?** Here it needn't be. "ch" counts as one character if it's supplied as a cluster, though Unicode counts two.
 - **May the chosen byte boundary fall between two code points of a cluster?** The tester chooses.
+- **Is a cluster spelled by accident if its letters begin inside another cluster?** Here it isn't. With "xc", "h" and "ch" supplied, "xch" can be drawn, and is two characters. Reading from the left, and taking the longest character that fits, always gives the characters that were drawn, unless neighbors may merge.
 
 ## Rules that always hold
 1. My text has exactly the bytes, code units and characters that I asked for.
@@ -17,7 +18,8 @@
 ## Other rules
 - Targets come before weights. Characters are drawn by weight for as long as the text can still finish on target, and the rest are whatever the target needs. They are then shuffled. So valid texts aren't all equally likely.
 - With a straddle, the text before the boundary is drawn first and each side is shuffled by itself, so the characters that a target forces tend to come after the boundary.
-- A weight of 0 leaves a source out, even if a target needs it. Where sources overlap, their weights add up.
+- The character across the boundary is picked by its weight, once for each place inside it where the boundary could fall. So at equal weights, an emoji of four bytes is three times as likely there as a letter of two.
+- A weight of 0 leaves a source out, even if a target needs it. A rule may still name it. Where sources overlap, their weights add up.
 - A range gives every code point in it but the surrogates, including controls, noncharacters and unassigned ones.
 - Nothing can straddle byte 0, the end of the text or any byte past it, so such a target is impossible.
 - Unless neighbors may merge, a cluster of several graphemes is never spelled by accident. A character that is the start of such a cluster is never followed by the cluster's next code point: with "&amp;" supplied, "&" never comes before "a".

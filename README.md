@@ -43,19 +43,32 @@ With four scripts, 25 emoji clusters, three counts and a straddle, a plan takes 
 Plans are slow if there are several counts, and many sizes of character in which *every* character is restricted by a rule, each size differently. The time then grows exponentially. Forbidding each of 10 clusters to touch itself takes 1 or 2 s, and doing that for 25 is out of reach.
 
 ## What's proved
-These hold for every call that returns.
-- A text has exactly the bytes and code units that its target asks for. It's valid UTF-8, as every Stet `Text` is.
-- When `draw` refuses a target, the generator is left as it was.
-- A text is first laid out as a row of places, each for one character of a given size and class. That row has exactly as many places as the target has characters.
+These hold for every call of `exacttext.draw` or `plan.draw` that returns a text.
+- The text has exactly the bytes and code units that its target asks for. It's valid UTF-8, as every Stet `Text` is.
+- With `straddle: :code_point(n)`, byte n falls inside a code point.
+- The text is a row of your characters, each one whole, and none from a source of weight 0 alone. In that row:
+  - There are exactly as many characters as the target asks for.
+  - No two neighbors break one of your rules.
+  - Unless neighbors may merge, no two match a row of the table of mergers in alphabet/merging.stet.
+  - With either kind of straddle, the boundary falls inside a character.
+
+When `draw` refuses a target, the generator is left as it was. It fails with `:no_size` just when the target has no count.
+
+drawing/promise.stet states what holds of the row. The proofs stop in three places:
+- They don't say that a draw returns. A package that called every target impossible would meet them.
+- They say that the text can be read as such a row, and not that Unicode or a reader would split it there.
+- They take the unicode package's answers as given, and assume that asking it about a character returns, as it does unless memory runs out.
 
 ## What's checked as it runs
-- As an alphabet is made, each range and cluster is checked to have the size that it's filed under. The proof of sizes relies on that.
-- As each place is added to the row, its class is checked against its neighbor's. It's proved that no forbidden classes touch after the row is then shuffled and joined.
+The proofs rely on two checks, each of which would panic if the package had a bug.
+- As an alphabet is made, each range and cluster is checked to have the size that it's filed under.
+- As each place is added to the row, its class is checked against its neighbor's. That the classes match your rules, and stay apart when the row is shuffled and joined, is proved.
 
 ## What's only tested
-- A target is refused only if no text can meet it, and a draw from a plan always finishes.
-- Each place is filled with one of your characters, whole, and the classes match your rules and Unicode's. So the count of visible characters and the rule on neighbors rest partly on tests.
-- A character lies across the chosen boundary.
-- Characters follow their weights.
+- A target is refused as impossible only if no text can meet it, and a draw from a plan always finishes.
+- The table of mergers matches Unicode, so that `characters` is the count of graphemes if each cluster is one. A script tries every code point beside a sample of each class.
+- A cluster of several graphemes is never spelled by accident, so the text reads back as the characters that were drawn.
+- Characters follow their weights, and those that a target forces are spread through the text.
+- `Alphabet.new` refuses the mistakes that are listed above, and nothing else.
 
 The tests compare the package with a model that lists every short text. They also ask for the sizes of long texts that are known to exist, and draw 16 MB from all of Unicode.

@@ -28,6 +28,11 @@ test "a cluster may be spelled if neighbors may merge, or if its weight is 0" {
   expect texts(alphabet, Target { bytes: 2, characters: 2 }) == ["cc", "ch", "hc", "hh"]
 }
 
+test "a cluster's letters may appear if they begin inside another cluster" {
+  alphabet = Alphabet.new(clusters(["xc", "h", "ch"]))
+  expect texts(alphabet, Target { bytes: 3, characters: 2 }) == ["chh", "hch", "hxc", "xch"]
+}
+
 // Counts a text's characters as a tester would, by taking the longest one that fits at each place.
 fn count_characters(text: Str, characters: [Text]) -> Int {
   var rest = text, count = 0
