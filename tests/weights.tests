@@ -95,3 +95,25 @@ test "a character that can't come first keeps its weight afterward" {
     expect text.starts_with("x") and 415 < text.count("é") < 585
   }
 }
+
+test "a character that can only come last gets its weight there, though no target forces it" {
+  stop = Characters.cluster("。")
+  alphabet = Alphabet.new([(:cluster("a"), 1), (stop, 9)], [:never_before(stop, :range('a', '。'))])
+  drawn = draws(alphabet, Target { characters: each(10, 1500) }, 100)
+  expect 78 < drawn.count(text => text.ends_with("。")) < 100
+}
+
+test "an accent that can only come first gets its weight there, before a boundary" {
+  alphabet = Alphabet.new([(:cluster("é"), 1), (:cluster("\u{301}"), 1)])
+  count = each(20, 1500)
+  drawn = draws(alphabet, Target { characters: count, straddle: :code_point(2 * count - 1) }, 100)
+  expect 30 < drawn.count(text => text.starts_with("\u{301}")) < 70
+}
+
+test "a character that didn't fit at the start is drawn as soon as it does" {
+  // The size is odd, so an "a" has to come before the first "é".
+  (narrow, wide) = (Characters.cluster("a"), Characters.cluster("é"))
+  alphabet = Alphabet.new([(narrow, 1), (wide, 99)], [:never_before(wide, narrow)])
+  drawn = draws(alphabet, Target { bytes: each(21, 3001) }, 100)
+  expect drawn.count(text => text.starts_with("aé")) > 94
+}
