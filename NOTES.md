@@ -17,6 +17,7 @@
 
 ## Other rules
 - Targets come before weights. Characters are drawn by weight for as long as the text can still finish on target, and the rest are whatever the target needs. They are then shuffled. So valid texts aren't all equally likely.
+- Rules on neighbors can make a character fit at one place though it didn't at an earlier one. It gets its weight there too. But one that has failed to fit 16 times is left out until near the end of the text, or of its side of the boundary, unless it's the only way on. The end is near when the character would leave at most 64 to go in every measure.
 - With a straddle, the text before the boundary is drawn first and each side is shuffled by itself, so the characters that a target forces tend to come after the boundary.
 - The character across the boundary is picked by its weight, once for each place inside it where the boundary could fall. So at equal weights, an emoji of four bytes is three times as likely there as a letter of two.
 - A weight of 0 leaves a source out, even if a target needs it. A rule may still name it. Where sources overlap, their weights add up.

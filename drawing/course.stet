@@ -43,6 +43,14 @@ internal fn Position.has_finished_side(self) -> Bool {
   }
 }
 
+// How far it is to the end of this side, in whichever measure is largest.
+internal fn Position.left_to_go(self) -> Int {
+  match @side {
+    :head => @budget.lead
+    :tail => max(@budget.bytes, max(@budget.code_units, @budget.characters))
+  }
+}
+
 internal fn Position.is_overspent(self) -> Bool { not Amount {}.fits_in(@budget) }
 
 internal fn Course.can_add(self, side: Side, latest: Int?, kind: Int) -> Bool {

@@ -3,7 +3,7 @@ import random { Rng }
 import ../alphabet/alphabet { Alphabet, kinds_of, kinds_speak_for_characters }
 import ../solver/amount { Amount }
 import ./course { Course, Position }
-import ./odds { Odds }
+import ./odds { Odds, pick }
 import ./promise { Reading }
 import ./reach { Reach }
 import ./shuffling { shuffle }
@@ -119,7 +119,9 @@ fn Plan.draw_opening(self, edit rng: Rng) -> Position {
   openings = @course.openings()
   weights =
     openings.map(opening => opening.pivot.map(pivot => @course.kinds[pivot].weight) else 1.0)
-  openings[pick(weights, edit rng, at => @reach.can_finish(openings[at]))]
+  chosen = pick(weights, edit rng, at => @reach.can_finish(openings[at]))
+    else panic("a plan always has a way to begin")
+  openings[chosen]
 }
 
 fn Plan.draw_side(self, edit position: Position, edit rng: Rng) -> List<Int> {
@@ -129,7 +131,7 @@ fn Plan.draw_side(self, edit position: Position, edit rng: Rng) -> List<Int> {
   claim if position.side is :head { @course.bytes_in(result) == old position.budget.lead }
 
   start = position
-  var kinds = List<Int>(), odds = Odds.new(@course, position.side)
+  var kinds = List<Int>(), odds = Odds.new(@course, @reach, position.side)
   while not position.has_finished_side() {
     invariant @course.leads(start, kinds, position)
 
@@ -151,18 +153,18 @@ fn Plan.sprint(self, start: Position, edit odds: Odds, edit rng: Rng) -> List<In
   while kinds.size < sprint_length
       and not position.has_finished_side()
       and not position.is_overspent() {
-    kind = odds.guess(position.latest, edit rng) else break
+    kind = odds.guess(position, edit rng) else break
     position = @course.step(position, kind)
     kinds.push(kind)
     reached.push(position)
   }
 
-  // A step that was ruled out may be the only way on, as with a character that has to come last.
+  // A step that was set aside may be the only way on.
   if kinds.is_empty() { return [@next_kind(start, edit rng)] }
   if @reach.can_finish(position) { return kinds }
 
   safe = reached.partition_point(each => @reach.can_finish(each))
-  odds.rule_out(if safe == 0 { start.latest } else { some(kinds[safe - 1]) }, kinds[safe])
+  odds.note_failure(if safe == 0 { start.latest } else { some(kinds[safe - 1]) }, kinds[safe])
   kinds.truncate(safe)
   kinds
 }
@@ -172,14 +174,5 @@ fn Plan.next_kind(self, position: Position, edit rng: Rng) -> Int {
   pick(@course.kinds.map(kind => kind.weight), edit rng, kind => {
     @course.can_add(position.side, position.latest, kind)
       and @reach.can_finish(@course.step(position, kind))
-  })
-}
-
-// Picks by weight among the choices that `can_finish`, and tests as few of them as it can.
-fn pick(take weights: List<F64>, edit rng: Rng, can_finish: fn(Int) -> Bool) -> Int {
-  loop {
-    choice = rng.weighted(weights) else panic("a draw always has a way to finish")
-    if can_finish(choice) { return choice }
-    weights[choice] = 0.0
-  }
+  }) else panic("a draw always has a way to finish")
 }

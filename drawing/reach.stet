@@ -2,7 +2,7 @@
 import ../solver/amount { Amount }
 import ../solver/endings { Endings }
 import ../solver/joint { Joint }
-import ./course { Course, Position, state_after }
+import ./course { Course, Position, Side, state_after }
 
 internal type Reach = tail_only(Endings) | both_sides(Joint)
 
@@ -23,5 +23,15 @@ internal fn Reach.can_finish(self, position: Position) -> Bool {
     :tail_only(tails) => tails.can_spend(state, position.budget)
     :both_sides(joint) if position.side is :tail => joint.tails.can_spend(state, position.budget)
     :both_sides(joint) => joint.can_spend(state, state_after(position.pivot), position.budget)
+  }
+}
+
+// Two states have the same stand-in only if this side can spend the same budgets from both.
+internal fn Reach.stand_in(self, side: Side, latest: Int?) -> Int {
+  state = state_after(latest)
+  match self {
+    :tail_only(tails) => tails.stand_ins[state]
+    :both_sides(joint) if side is :tail => joint.tails.stand_ins[state]
+    :both_sides(joint) => joint.heads.stand_ins[state]
   }
 }

@@ -15,7 +15,8 @@ pub data Families { loops: SumsId, costs: List<Amount> }
 
 pub type Endings {
   pub readonly loop_costs: List<Amount>,
-  stand_ins: List<Int>,
+  // States with the same stand-in can spend the same budgets.
+  pub readonly stand_ins: List<Int>,
   pool: Pool,
   families: List<List<Families>>,
 }

@@ -9,7 +9,7 @@ import ./endings { Endings }
 import ./sums { Sums }
 
 // `cone` is around every loop of both sides.
-pub type Joint { heads: Endings, pub readonly tails: Endings, cone: Cone }
+pub type Joint { pub readonly heads: Endings, pub readonly tails: Endings, cone: Cone }
 
 pub fn Joint.of(take heads: Endings, take tails: Endings) -> Joint {
   cone = Cone.around(heads.loop_costs + tails.loop_costs)

@@ -117,3 +117,58 @@ test "a character that didn't fit at the start is drawn as soon as it does" {
   drawn = draws(alphabet, Target { bytes: each(21, 3001) }, 100)
   expect drawn.count(text => text.starts_with("aé")) > 94
 }
+
+test "a character doesn't lose its weight because another led to a dead end" {
+  // The target has no room for "é", and needs an "a" before the first "bb".
+  pair = Characters.cluster("bb")
+  alphabet = Alphabet.new(
+    [(:cluster("a"), 1), (pair, 99), (:cluster("é"), 99)],
+    [:never_before(pair, :cluster("a")), :never_before(pair, :cluster("é"))],
+  )
+
+  drawn = draws(alphabet, Target { bytes: 3001, code_units: 3001 }, 100)
+  expect drawn.count(text => text.starts_with("abb")) > 94
+}
+
+test "a large character, or a few that belong together, can end a long text" {
+  (a, ending) = (Characters.cluster("a"), each("e" + "\u{301}".repeat(100), "é"))
+  (closing, stop) = (Characters.cluster(ending), Characters.cluster("。"))
+  alphabet = Alphabet.new(
+    [(a, 1), (closing, 99), (stop, 1)],
+    [
+      :never_before(closing, a),
+      :never_before(closing, closing),
+      :never_before(stop, :range('a', '。')),
+    ],
+  )
+
+  drawn = draws(alphabet, Target { bytes: 1000 }, 100)
+  expect drawn.count(text => text.ends_with("{ending}。")) > 94
+}
+
+test "a character that only fits in the middle of a long text is picked by weight" {
+  // One stop or comma has to come between the letters of one byte and those of two.
+  (narrow, wide) = (Characters.cluster("a"), Characters.cluster("é"))
+  (stop, comma) = (Characters.cluster("。"), Characters.cluster("、"))
+  alphabet = Alphabet.new(
+    [(narrow, 1), (wide, 1), (stop, 900), (comma, 100)],
+    [
+      :never_touch(narrow, wide),
+      :never_before(wide, :range('、', '。')),
+      :never_before(stop, narrow),
+      :never_before(comma, narrow),
+      :never_touch(:range('、', '。'), :range('、', '。')),
+    ],
+  )
+
+  drawn = draws(alphabet, Target { bytes: 603, characters: 401 }, 400)
+  expect 336 < drawn.count(text => text.contains("a。é")) < 384
+}
+
+test "each side of a boundary ends by weight, however long the other is" {
+  // An accent can only come first, and a number sign only last.
+  alphabet = Alphabet.new([(:cluster("é"), 1), (:cluster("\u{301}"), 1), (:cluster("\u{600}"), 1)])
+  drawn = draws(alphabet, Target { characters: 500, straddle: :code_point(each(201, 801)) }, 100)
+  expect 30 < drawn.count(text => text.starts_with("\u{301}")) < 70
+  expect 30 < drawn.count(text => text.ends_with("\u{600}")) < 70
+}
