@@ -172,3 +172,15 @@ test "each side of a boundary ends by weight, however long the other is" {
   expect 30 < drawn.count(text => text.starts_with("\u{301}")) < 70
   expect 30 < drawn.count(text => text.ends_with("\u{600}")) < 70
 }
+
+test "a character with no room after one neighbor keeps its weight after another" {
+  // Every other character has to be "é". The second rule only puts "b" in a kind of its own.
+  wide = Characters.cluster("é")
+  alphabet = Alphabet.new(
+    [(:cluster("a"), 9), (:cluster("b"), 1), (wide, 1)],
+    [:never_touch(wide, wide), :never_before(:cluster("b"), :range('z', 'z'))],
+  )
+
+  drawn = draws(alphabet, Target { bytes: 8, characters: 5 }, 1000)
+  expect 760 < times(drawn, "éaéaé") < 860
+}
