@@ -1,6 +1,9 @@
 # Notes
 
 ## Open questions
+- **Is it acceptable that some alphabets take minutes or more to plan for?** README.md gives the cases. Here a plan always decides exactly, however long that takes. It could instead give up after a set amount of work, with a third kind of refusal. Making those cases fast would need a new solver.
+- **Should ".." be drawn if "." and "..." are supplied?** Here it isn't, though it spells no cluster, and a target that only it meets is called impossible. Allowing it would mean looking further back than one neighbor, which makes plans slower.
+- **Must forced characters be spread out when rules keep them from the others?** Here they needn't be. If "a" and "é" may only meet across a space, and the target forces 3,000 more of "é" than its weight gives, they come last in one run. Spreading them would mean drawing more spaces than their weight gives.
 - **What are "forbidden neighbors"?** SPEC.md doesn't say who forbids them. Here they are the pairs that the tester lists, and also any pair that would merge into one character and so spoil the count. The second kind can be turned off.
 - **Does a weight belong to a range, or to each code point in it?** Here it belongs to the whole range, so that 20,000 ideographs don't drown 26 letters.
 - **Must a cluster be one visible character?** Here it needn't be. "ch" counts as one character if it's supplied as a cluster, though Unicode counts two.

@@ -37,10 +37,16 @@ The same seed gives the same text. demo/main.stet uses the package to catch a bu
 
 **Neighbors that would merge** are kept apart without a rule: a letter and an accent, CR and LF, two halves of a flag, and so on. So if each of your clusters is one grapheme, `characters` is Unicode's count of graphemes. To get accented letters, supply them as clusters. Or pass `may_merge: true`, and every code point from a range counts as a character, whatever it touches.
 
+**A cluster of several graphemes**, such as "ch" or "...", is never spelled by accident, unless neighbors may merge. To ensure that, a character that starts it is never followed by its next code point. So with "." and "..." supplied, ".." isn't drawn, and a target that only ".." meets is impossible.
+
+**Weights come second to the target.** Characters are drawn by weight among those that let the text finish on target, and are then shuffled. The shuffle only swaps two characters if the rules allow it. So if two scripts may not touch, the one that a target forces stays bunched at the end.
+
 ## How fast it is
 With four scripts, 25 emoji clusters, three counts and a straddle, a plan takes about 10 ms, whether it's for 60 characters or a million. Drawing 60 takes 0.1 ms, and a million 0.2 s. Making an alphabet takes about 1 µs for each code point, so a second for all of Unicode.
 
-Plans are slow if there are several counts, and many sizes of character in which *every* character is restricted by a rule, each size differently. The time then grows exponentially. Forbidding each of 10 clusters to touch itself takes 1 or 2 s, and doing that for 25 is out of reach.
+Plans are slow if there are several counts, and many sizes of character in which *every* character is restricted by a rule, each size differently. The time then grows exponentially. Forbidding each of 10 clusters to touch itself takes 1 or 2 s, 13 take half a minute, and 25 are out of reach. Five rules between scripts and emoji can take 8 s. Even without rules, large clusters of many sizes are slow: 50 letters with up to 100 accents each take 6 to 12 s.
+
+Rules also slow a draw that has a straddle and is mostly emoji clusters. It can then take 0.5 s for 60 characters, and 15 s for 100,000.
 
 ## What's proved
 These hold for every call of `exacttext.draw` or `plan.draw` that returns a text.
@@ -68,7 +74,8 @@ The proofs rely on two checks, each of which would panic if the package had a bu
 - A target is refused as impossible only if no text can meet it, and a draw from a plan always finishes.
 - The table of mergers matches Unicode, so that `characters` is the count of graphemes if each cluster is one. A script tries every code point beside a sample of each class.
 - A cluster of several graphemes is never spelled by accident, so the text reads back as the characters that were drawn.
-- Characters follow their weights, and those that a target forces are spread through the text.
+- Characters follow their weights. For short texts, each mixture's share of the draws is compared with its exact chance.
+- Where no rule is in the way, the characters that a target forces are spread through the text, or through one side of a straddle.
 - `Alphabet.new` refuses the mistakes that are listed above, and nothing else.
 
 The tests compare the package with a model that lists every short text. They also ask for the sizes of long texts that are known to exist, and draw 16 MB from all of Unicode.

@@ -137,7 +137,8 @@ fn sort_into_kinds(sources: [(Characters, Size)], pairs: [Pair], mergers: [Merge
   kinds.values()
 }
 
-// A rule that can match nothing is refused, since the tester would believe that it protects them.
+// A backward range or an unknown cluster matches nothing, and the tester would believe that its
+// rule protects them. A range that misses every source is allowed.
 fn check_rules(forbidden: [Rule], sources: [(Characters, Size)]) fails InvalidAlphabet {
   for at, rule in forbidden {
     pair = pairs_of(rule)[0]
