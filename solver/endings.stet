@@ -48,6 +48,7 @@ pub fn Endings.sums(self, loops: SumsId) -> read Sums { @pool.get(loops) }
 type Search {
   limit: Amount,
   pool: Pool,
+  may_end: List<Bool>,
   backward_edges: List<List<Edge>>,
   loop_costs: List<Set<Amount>>,
   families: List<Map<SumsId, List<Amount>>> = [],
@@ -71,7 +72,8 @@ fn Search.new(graph: Graph, limit: Amount) -> Search {
     }
   }
 
-  Search { limit, pool: Pool.new(limit), backward_edges, loop_costs }
+  may_end = graph.states.map(state => state.may_end)
+  Search { limit, pool: Pool.new(limit), may_end, backward_edges, loop_costs }
 }
 
 // Returns false if it found new loops. It then has to run again, so that the shortest walks get
@@ -83,6 +85,7 @@ fn Search.run(edit self) -> Bool {
 
   var walks = List<Walk>()
   for state in 0..loops_at.size {
+    if not @may_end[state] { continue }
     end = Stop { state, cost_to_end: Amount {} }
     _ = @add_family(state, Amount {}, loops_at[state])
     walks.push(Walk { state, cost: Amount {}, loops: loops_at[state], trail: [end] })

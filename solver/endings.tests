@@ -27,3 +27,11 @@ test "a loop only counts if the walk pays to reach it" {
   expect endings.can_spend(0, Amount { bytes: huge + extra, characters: huge })
     == (extra == 0 or extra >= 3)
 }
+
+test "a walk has to go on until it may end" {
+  sketch = Sketch { edges: [(0, 2, 0), (0, 3, 1)], unfinished: [0, none, none] }
+  endings = Endings.of(sketch.graph(), Amount { bytes: 3 * huge, characters: huge })
+  expect not endings.can_spend(0, Amount {})
+  expect not endings.can_spend(0, Amount { bytes: 2 * huge, characters: huge })
+  expect endings.can_spend(0, Amount { bytes: 2 * huge + 1, characters: huge })
+}

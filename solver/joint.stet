@@ -18,6 +18,7 @@ pub fn Joint.of(take heads: Endings, take tails: Endings) -> Joint {
 
 pub fn Joint.can_spend(self, head_state: Int, tail_state: Int, budget: Amount) -> Bool {
   tails = @tails.families_of(tail_state)
+  if tails.is_empty() { return false }
   room_for_tail = @cone.moved_to(tails.flat_map(tail => tail.costs))
   for head in @heads.families_of(head_state) {
     rests = head.costs.map(cost => budget.minus(cost)).filter(rest => room_for_tail.has(rest))

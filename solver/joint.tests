@@ -21,3 +21,10 @@ test "it agrees with a list of all the pairs of walks" (head: Sketch, tail: Sket
     expect joint.can_spend(0, 1, budget) == totals.has(budget)
   }
 }
+
+test "a side that can never end spends nothing" {
+  (free, stuck) = (Sketch { edges: [] }, Sketch { edges: [], unfinished: [0, none, none] })
+  (head, tail) = each((free, stuck), (stuck, free))
+  joint = Joint.of(Endings.of(head.graph(), Amount {}), Endings.of(tail.graph(), Amount {}))
+  expect not joint.can_spend(0, 0, Amount {})
+}

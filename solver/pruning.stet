@@ -15,7 +15,7 @@ pub data Pruned { graph: Graph, stand_ins: List<Int> }
 
 pub fn prune(graph: Graph) -> Pruned {
   exits = graph.states.map(state => exits_of(state))
-  covers = covering(exits)
+  covers = covering(graph, exits)
   var kept = List<Int>(), stand_ins = List<Int>()
   for state in 0..exits.size {
     equal = kept.find_where(other => covers[other][state] and covers[state][other])
@@ -30,7 +30,7 @@ pub fn prune(graph: Graph) -> Pruned {
       for to in best_of(choices, covers) { edges.push(Edge { cost, to: stand_ins[to] }) }
     }
 
-    states.push(State { edges })
+    states.push(State { edges, may_end: graph.states[state].may_end })
   }
 
   Pruned { graph: Graph { states }, stand_ins }
@@ -42,10 +42,11 @@ fn exits_of(state: State) -> Exits {
   exits
 }
 
-// In the result, [a][b] says that a covers b: it can answer each of b's edges with one of the same
-// cost to a state that covers that edge's. This is the simulation preorder.
-fn covering(exits: [Exits]) -> List<List<Bool>> {
-  var covers = List.filled(exits.size, List.filled(exits.size, true))
+// In the result, [a][b] says that a covers b: it may end if b may, and it can answer each of b's
+// edges with one of the same cost to a state that covers that edge's. This is the simulation
+// preorder.
+fn covering(graph: Graph, exits: [Exits]) -> List<List<Bool>> {
+  var covers = graph.states.map(a => graph.states.map(b => a.may_end or not b.may_end))
   var has_changed = true
   while has_changed {
     has_changed = false
