@@ -18,7 +18,8 @@ import ./drawing/target as targets
 // `:range(first, last)` or `:cluster(text)`.
 pub type Characters = characters.Characters
 
-// `:never_touch(a, b)` or `:never_before(a, b)`, where a and b are Characters.
+// `:never_touch(a, b)`, `:never_before(a, b)`, `:never_first(a)` or `:never_last(a)`, where a and b
+// are Characters.
 pub type Rule = rules.Rule
 
 // What to draw from. Make one with `Alphabet.new`, and use it for any number of targets.

@@ -3,14 +3,14 @@ import ../solver/amount { Amount }
 import ./characters { Characters, seams_of, size_of_character, supplies }
 import ./kind { Kind }
 import ./merging { Merger, merger_changes, would_merge }
-import ./rules { Pair, Roles, Rule, forbid, pairs_of, pairs_that_spell, role_changes }
+import ./rules { Pair, Roles, Rule, forbid, named_in, pairs_of, pairs_that_spell, role_changes }
 
-// The other fields are what `kinds` was made from, which only claims read.
+// The other fields are what `kinds` was made from, which a plan needs for the ends of a text.
 pub type Alphabet {
   kinds: List<Kind>,
   sources: ProofOnly<List<(Characters, Size)>>,
   forbidden: ProofOnly<List<Rule>>,
-  pairs: ProofOnly<List<Pair>>,
+  internal readonly pairs: List<Pair>,
   mergers: ProofOnly<List<Merger>>,
 }
   // The kinds have all of the tester's characters, and no others.
@@ -86,7 +86,7 @@ pub fn Alphabet.new(
     kinds,
     sources: proof_only(sources),
     forbidden: proof_only(forbidden),
-    pairs: proof_only(pairs),
+    pairs,
     mergers: proof_only(mergers),
   }
 }
@@ -141,8 +141,7 @@ fn sort_into_kinds(sources: [(Characters, Size)], pairs: [Pair], mergers: [Merge
 // rule protects them. A range that misses every source is allowed.
 fn check_rules(forbidden: [Rule], sources: [(Characters, Size)]) fails InvalidAlphabet {
   for at, rule in forbidden {
-    pair = pairs_of(rule)[0]
-    for half in [pair.left, pair.right] {
+    for half in named_in(rule) {
       match half {
         :range(_, _) => if half.is_empty() { fail :backward_rule(at) }
         :cluster(text) => if not is_supplied(text, sources) { fail :unknown_cluster(at) }

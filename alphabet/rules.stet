@@ -1,13 +1,19 @@
-// Which characters may not be neighbors.
+// Which characters may not be neighbors, or may not be drawn first or last.
 import unicode
 import ./characters { Characters }
 import ./merging { Merger, merge_alike, would_merge }
 
 // `never_before(a, b)` forbids a directly followed by b, and `never_touch` forbids both orders.
+// `never_first` and `never_last` bar a character from one end of the drawn part.
 //
-// A range in a rule is compared with the code point that does the touching, which may be the first
-// or last one of a cluster. A cluster in a rule is compared with the whole character.
-pub type Rule = never_touch(Characters, Characters) | never_before(Characters, Characters)
+// A range in a rule is compared with the code point that does the touching, or is at that end,
+// which may be the first or last one of a cluster. A cluster in a rule is compared with the whole
+// character.
+pub type Rule =
+  | never_touch(Characters, Characters)
+  | never_before(Characters, Characters)
+  | never_first(Characters)
+  | never_last(Characters)
 
 // What that means, for claims. The code doesn't use these, so a slip in it can't change them.
 pub spec fn Rule.forbids(self, left: [u8], right: [u8]) -> Bool {
@@ -15,11 +21,20 @@ pub spec fn Rule.forbids(self, left: [u8], right: [u8]) -> Bool {
     :never_before(a, b) => ends_in(left, a) and starts_in(right, b)
     :never_touch(a, b) =>
       (ends_in(left, a) and starts_in(right, b)) or (ends_in(left, b) and starts_in(right, a))
+    :never_first(_) | :never_last(_) => false
   }
 }
 
 pub spec fn forbid(rules: [Rule], left: [u8], right: [u8]) -> Bool {
   any rule in rules { rule.forbids(left, right) }
+}
+
+pub spec fn bar_first(rules: [Rule], character: [u8]) -> Bool {
+  any rule in rules { rule is :never_first(named) and starts_in(character, named) }
+}
+
+pub spec fn bar_last(rules: [Rule], character: [u8]) -> Bool {
+  any rule in rules { rule is :never_last(named) and ends_in(character, named) }
 }
 
 spec fn ends_in(character: [u8], named: Characters) -> Bool {
@@ -38,6 +53,18 @@ spec fn starts_in(character: [u8], named: Characters) -> Bool {
   }
 }
 
+// The ranges and clusters that the tester wrote in a rule.
+pub fn named_in(rule: Rule) -> List<Characters> {
+  match rule {
+    :never_touch(a, b) | :never_before(a, b) => [a, b]
+    :never_first(named) | :never_last(named) => [named]
+  }
+}
+
+// No character is empty, so this can stand for what lies past each end of the drawn part. A rule on
+// an end is then one more pair of neighbors.
+pub const no_character = ""
+
 pub data Pair { left: Characters, right: Characters }
 
 pub fn pairs_of(rule: Rule) -> List<Pair> {
@@ -46,6 +73,8 @@ pub fn pairs_of(rule: Rule) -> List<Pair> {
   match rule {
     :never_touch(a, b) => [Pair { left: a, right: b }, Pair { left: b, right: a }]
     :never_before(left, right) => [Pair { left, right }]
+    :never_first(right) => [Pair { left: :cluster(no_character), right }]
+    :never_last(left) => [Pair { left, right: :cluster(no_character) }]
   }
 }
 
@@ -79,8 +108,8 @@ pub fn Roles.of(character: Str, pairs: [Pair], mergers: [Merger]) -> Roles {
     invariant roles.suit_pairs(character, pairs[..at])
     invariant every role in roles.left_in + roles.right_in { role < at }
 
-    if matches(pair.left, character, chars[chars.size - 1]) { roles.left_in.push(at) }
-    if matches(pair.right, character, chars[0]) { roles.right_in.push(at) }
+    if matches(pair.left, character, chars.last()) { roles.left_in.push(at) }
+    if matches(pair.right, character, chars.first()) { roles.right_in.push(at) }
   }
 
   for at, merger in mergers {
@@ -108,9 +137,9 @@ pub fn role_changes(pairs: [Pair]) -> List<Int> {
   pairs.flat_map(pair => bounds(pair.left) + bounds(pair.right))
 }
 
-fn matches(half: Characters, character: Str, touching: Char) -> Bool {
+fn matches(half: Characters, character: Str, touching: Char?) -> Bool {
   match half {
-    :range(first, last) => first <= touching <= last
+    :range(first, last) => touching is some(char) and first <= char <= last
     :cluster(text) => text == character
   }
 }
@@ -133,6 +162,8 @@ pub spec fn cover(pairs: [Pair], rules: [Rule]) -> Bool {
       :never_before(left, right) => pairs.has(Pair { left, right })
       :never_touch(a, b) =>
         pairs.has(Pair { left: a, right: b }) and pairs.has(Pair { left: b, right: a })
+      :never_first(right) => pairs.has(Pair { left: :cluster(no_character), right })
+      :never_last(left) => pairs.has(Pair { left, right: :cluster(no_character) })
     }
   }
 }

@@ -3,12 +3,13 @@
 // A text with a straddle is drawn outward from its pivot, which is the character that lies across
 // the boundary. The head is drawn backward from there, and then the tail forward. Any other text is
 // all tail.
+import ../alphabet/frame { Frame }
 import ../alphabet/kind { Kind }
 import ../solver/amount { Amount }
 import ../solver/graph { Edge, Graph, State }
 import ./target { Target }
 
-internal data Course { kinds: List<Kind>, target: Target }
+internal data Course { kinds: List<Kind>, frame: Frame, target: Target }
 
 internal type Side = head | tail
 
@@ -54,10 +55,19 @@ internal fn Position.left_to_go(self) -> Int {
 internal fn Position.is_overspent(self) -> Bool { not Amount {}.fits_in(@budget) }
 
 internal fn Course.can_add(self, side: Side, latest: Int?, kind: Int) -> Bool {
-  neighbor = latest else return true
+  neighbor = latest else return side is :head or @frame.may_be_first[kind]
   match side {
     :head => @kinds[kind].can_precede(@kinds[neighbor])
     :tail => @kinds[neighbor].can_precede(@kinds[kind])
+  }
+}
+
+// Whether a side may stop here. The head is drawn backward, so it stops at the first character.
+internal fn Course.can_end(self, side: Side, latest: Int?) -> Bool {
+  kind = latest else return true
+  match side {
+    :head => @frame.may_be_first[kind]
+    :tail => @frame.may_be_last[kind]
   }
 }
 
@@ -93,7 +103,7 @@ fn Course.state(self, side: Side, latest: Int?) -> State {
     edges.push(Edge { cost: @cost(side, kind), to: state_after(kind) })
   }
 
-  State { edges }
+  State { edges, may_end: @can_end(side, latest) }
 }
 
 // The claims about a draw are written in these terms. A row is a list of kinds.

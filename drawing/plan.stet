@@ -1,6 +1,7 @@
 // Works out which mixtures can finish on a target, and draws among them.
 import random { Rng }
 import ../alphabet/alphabet { Alphabet, kinds_of, kinds_speak_for_characters }
+import ../alphabet/frame { Frame }
 import ../solver/amount { Amount }
 import ./course { Course, Position }
 import ./odds { Odds, pick }
@@ -37,7 +38,8 @@ pub fn Plan.new(alphabet: Alphabet, target: Target) -> Plan fails Refusal {
     == (target.bytes is none and target.code_units is none and target.characters is none)
 
   if not target.has_size() { fail :no_size }
-  course = Course { kinds: kinds_of(alphabet), target }
+  kinds = kinds_of(alphabet)
+  course = Course { kinds, frame: Frame.of(alphabet, kinds), target }
   reach = Reach.of(course) else fail :impossible
   Plan { course, reach, alphabet: proof_only(alphabet) }
 }

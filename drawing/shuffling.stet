@@ -3,8 +3,8 @@
 import random { Rng }
 import ./course { Course, Position }
 
-// This is a Fisher-Yates shuffle that takes back any swap that makes forbidden neighbors touch.
-// `kinds` are those that were drawn from `start`.
+// This is a Fisher-Yates shuffle that takes back any swap that makes forbidden neighbors touch, or
+// puts a barred character at an end. `kinds` are those that were drawn from `start`.
 internal fn shuffle(course: Course, start: Position, edit kinds: List<Int>, edit rng: Rng) {
   claim course.bytes_in(kinds) == course.bytes_in(old kinds)
   claim course.code_units_in(kinds) == course.code_units_in(old kinds)
@@ -24,5 +24,9 @@ internal fn shuffle(course: Course, start: Position, edit kinds: List<Int>, edit
 fn suits_neighbors(course: Course, start: Position, kinds: [Int], at: Int) -> Bool {
   before = if at == 0 { start.latest } else { some(kinds[at - 1]) }
   course.can_add(start.side, before, kinds[at])
-    and (at + 1 == kinds.size or course.can_add(start.side, kinds[at], kinds[at + 1]))
+    and (if at + 1 == kinds.size {
+      course.can_end(start.side, kinds[at])
+    } else {
+      course.can_add(start.side, kinds[at], kinds[at + 1])
+    })
 }

@@ -45,6 +45,7 @@ pub fn forbids(rule: Rule, left: Str, right: Str) -> Bool {
     :never_before(a, b) => ends_in(left, a) and starts_in(right, b)
     :never_touch(a, b) =>
       (ends_in(left, a) and starts_in(right, b)) or (ends_in(left, b) and starts_in(right, a))
+    :never_first(_) | :never_last(_) => false
   }
 }
 
