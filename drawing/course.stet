@@ -4,12 +4,11 @@
 // the boundary. The head is drawn backward from there, and then the tail forward. Any other text is
 // all tail.
 import ../alphabet/frame { Frame }
-import ../alphabet/kind { Kind }
 import ../solver/amount { Amount }
 import ../solver/graph { Edge, Graph, State }
 import ./target { Target }
 
-internal data Course { kinds: List<Kind>, frame: Frame, target: Target }
+internal data Course { frame: Frame, target: Target }
 
 internal type Side = head | tail
 
@@ -26,7 +25,7 @@ internal fn Course.openings(self) -> List<Position> {
     else return [Position { side: :tail, pivot: none, latest: none, budget: whole }]
 
   var openings = List<Position>()
-  for pivot, kind in @kinds {
+  for pivot, kind in @frame.kinds {
     for lead in 1..kind.size.bytes {
       if straddle is :code_point(_) and kind.seams.has(lead) { continue }
       budget = whole.minus(@target.cost(kind.size, lead))
@@ -57,8 +56,8 @@ internal fn Position.is_overspent(self) -> Bool { not Amount {}.fits_in(@budget)
 internal fn Course.can_add(self, side: Side, latest: Int?, kind: Int) -> Bool {
   neighbor = latest else return side is :head or @frame.may_be_first[kind]
   match side {
-    :head => @kinds[kind].can_precede(@kinds[neighbor])
-    :tail => @kinds[neighbor].can_precede(@kinds[kind])
+    :head => @frame.kinds[kind].can_precede(@frame.kinds[neighbor])
+    :tail => @frame.kinds[neighbor].can_precede(@frame.kinds[kind])
   }
 }
 
@@ -79,7 +78,7 @@ internal fn Course.step(self, position: Position, kind: Int) -> Position {
 }
 
 fn Course.cost(self, side: Side, kind: Int) -> Amount {
-  size = @kinds[kind].size
+  size = @frame.kinds[kind].size
   @target.cost(size, if side is :head { size.bytes } else { 0 })
 }
 
@@ -89,7 +88,7 @@ internal fn Course.graph(self, side: Side) -> Graph {
 }
 
 internal fn Course.latest_by_state(self) -> List<Int?> {
-  List.filled_by(@kinds.size + 1, state => if state == 0 { none } else { some(state - 1) })
+  List.filled_by(@frame.kinds.size + 1, state => if state == 0 { none } else { some(state - 1) })
 }
 
 internal fn state_after(latest: Int?) -> Int {
@@ -98,7 +97,7 @@ internal fn state_after(latest: Int?) -> Int {
 
 fn Course.state(self, side: Side, latest: Int?) -> State {
   var edges = List<Edge>()
-  for kind in 0..@kinds.size {
+  for kind in 0..@frame.kinds.size {
     if not @can_add(side, latest, kind) { continue }
     edges.push(Edge { cost: @cost(side, kind), to: state_after(kind) })
   }
@@ -109,11 +108,15 @@ fn Course.state(self, side: Side, latest: Int?) -> State {
 // The claims about a draw are written in these terms. A row is a list of kinds.
 
 internal spec fn Course.bytes_in(self, row: [Int]) -> Int {
-  row.sum(kind => if 0 <= kind < @kinds.size { @kinds[kind].size.bytes } else { 0 })
+  row.sum(kind => if 0 <= kind < @frame.kinds.size { @frame.kinds[kind].size.bytes } else { 0 })
 }
 
 internal spec fn Course.code_units_in(self, row: [Int]) -> Int {
-  row.sum(kind => if 0 <= kind < @kinds.size { @kinds[kind].size.code_units } else { 0 })
+  row.sum(kind => if 0 <= kind < @frame.kinds.size {
+    @frame.kinds[kind].size.code_units
+  } else {
+    0
+  })
 }
 
 // In each measure that has a target, the row is the difference between the two budgets.
@@ -131,9 +134,9 @@ internal spec fn Course.straddles(self, row: [Int], at: Int) -> Bool {
 
 // The boundary may fall `lead` bytes into a character of this kind.
 spec fn Course.may_cut(self, kind: Int, lead: Int) -> Bool {
-  0 <= kind < @kinds.size
-    and 0 < lead < @kinds[kind].size.bytes
-    and (if @target.straddle is some(:code_point(_)) { not @kinds[kind].seams.has(lead) })
+  0 <= kind < @frame.kinds.size
+    and 0 < lead < @frame.kinds[kind].size.bytes
+    and (if @target.straddle is some(:code_point(_)) { not @frame.kinds[kind].seams.has(lead) })
 }
 
 internal spec fn Course.is_opening(self, position: Position) -> Bool {
@@ -148,7 +151,9 @@ internal spec fn Course.is_opening(self, position: Position) -> Bool {
 }
 
 internal spec fn Course.may_touch(self, left: Int, right: Int) -> Bool {
-  0 <= left < @kinds.size and 0 <= right < @kinds.size and @kinds[left].can_precede(@kinds[right])
+  0 <= left < @frame.kinds.size
+    and 0 <= right < @frame.kinds.size
+    and @frame.kinds[left].can_precede(@frame.kinds[right])
 }
 
 internal spec fn Course.may_add(self, side: Side, latest: Int, kind: Int) -> Bool {
@@ -170,5 +175,5 @@ internal spec fn Course.leads(self, start: Position, row: [Int], end: Position) 
 }
 
 internal spec fn Course.has(self, kind: Int, character: [u8]) -> Bool {
-  0 <= kind < @kinds.size and @kinds[kind].includes(character)
+  0 <= kind < @frame.kinds.size and @frame.kinds[kind].includes(character)
 }

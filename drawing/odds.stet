@@ -20,10 +20,10 @@ internal type Odds { course: read Course, reach: read Reach, rows: List<Row>, la
 data Row { stand_in: Int, early_weights: List<F64>, late_weights: List<F64>, failures: List<Int> }
 
 internal fn Odds.new(course: Course, reach: Reach, side: Side) -> Odds {
-  count = course.kinds.size
+  count = course.frame.kinds.size
   rows = course.latest_by_state().map(latest => {
     weights = List.filled_by(count, kind => if course.can_add(side, latest, kind) {
-      course.kinds[kind].weight
+      course.frame.kinds[kind].weight
     } else {
       0.0
     })
@@ -36,7 +36,7 @@ internal fn Odds.new(course: Course, reach: Reach, side: Side) -> Odds {
     }
   })
 
-  largest_bytes = course.kinds.map(kind => kind.size.bytes).max() else 0
+  largest_bytes = course.frame.kinds.map(kind => kind.size.bytes).max() else 0
   Odds { course, reach, rows, largest_bytes }
 }
 

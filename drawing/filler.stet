@@ -1,0 +1,153 @@
+// Draws a row of characters that meets a course's target.
+import random { Rng }
+import ../alphabet/alphabet { kinds_speak_for_characters }
+import ../solver/amount { Amount }
+import ./course { Course, Position }
+import ./odds { Odds, pick }
+import ./promise { Reading }
+import ./reach { Reach }
+import ./shuffling { shuffle }
+
+internal type Filler { internal readonly course: Course, reach: Reach }
+
+// How many steps are guessed before the solver is asked about them.
+const sprint_length = 1024
+
+// Returns none if no row can meet the target.
+internal fn Filler.of(take course: Course) -> Filler? {
+  reach = try Reach.of(course)
+  Filler { course, reach }
+}
+
+internal fn Filler.draw(self, edit rng: Rng) -> Text {
+  claim if @course.target.bytes is some(bytes) { result.size == bytes }
+  claim if @course.target.code_units is some(code_units) { result.utf16_size() == code_units }
+  claim if @course.target.straddle is some(:code_point(cut)) {
+    cut < result.size and not result.is_boundary(cut)
+  }
+
+  claim any reading: Reading {
+    reading.is_valid(result, @course.frame.drawn_from(), @course.target)
+  }
+
+  kinds = @draw_kinds(edit rng)
+  var text = ""
+
+  // The reading that the last claim asks for is what each write adds.
+  spec var characters: List<List<u8>> = []
+  for at, kind in kinds {
+    invariant text.size == @course.bytes_in(kinds[..at])
+    invariant text.utf16_size() == @course.code_units_in(kinds[..at])
+    invariant characters.size == at and characters.flat_map(character => character) == text.bytes
+    invariant every i in 0..at { @course.has(kinds[i], characters[i]) }
+    invariant every i in 0..=at {
+      characters[..i].sum(earlier => earlier.size) == @course.bytes_in(kinds[..i])
+    }
+
+    invariant if @course.target.straddle is some(:code_point(cut)) {
+      every i in 0..at {
+        if @course.straddles(kinds, i) { cut < text.size and 0x80 <= text.bytes[cut] <= 0xbf }
+      }
+    }
+
+    spec start = text.size
+    @course.frame.kinds[kind].write(edit text, edit rng)
+    spec characters += [text.bytes[start..]]
+  }
+
+  prove every at in 1..characters.size {
+    not @course.frame.drawn_from().forbids(characters[at - 1], characters[at])
+  } by {
+    kinds_speak_for_characters(
+      @course.frame.drawn_from(),
+      kinds[at - 1],
+      kinds[at],
+      characters[at - 1],
+      characters[at],
+    )
+  }
+
+  prove Reading { characters }.is_valid(text, @course.frame.drawn_from(), @course.target)
+  text
+}
+
+fn Filler.draw_kinds(self, edit rng: Rng) -> List<Int> {
+  claim @course.spends(result, @course.target.budget(), Amount {})
+  claim every at in 1..result.size { @course.may_touch(result[at - 1], result[at]) }
+  claim if @course.target.straddle is not none {
+    any at in 0..result.size { @course.straddles(result, at) }
+  }
+
+  var position = @draw_opening(edit rng)
+  pivot = position.pivot else return @draw_side(edit position, edit rng)
+  head = @draw_side(edit position, edit rng)
+  position = Position { ..position, side: :tail, latest: pivot }
+  row = head.reversed() + [pivot] + @draw_side(edit position, edit rng)
+  prove row[..head.size] == head.reversed()
+  prove if @course.target.straddle is not none { @course.straddles(row, head.size) }
+  row
+}
+
+fn Filler.draw_opening(self, edit rng: Rng) -> Position {
+  claim @course.is_opening(result)
+
+  openings = @course.openings()
+  weights =
+    openings.map(opening => opening.pivot.map(pivot => @course.frame.kinds[pivot].weight) else 1.0)
+  chosen = pick(weights, edit rng, at => @reach.can_finish(openings[at]))
+    else panic("a plan always has a way to begin")
+  openings[chosen]
+}
+
+fn Filler.draw_side(self, edit position: Position, edit rng: Rng) -> List<Int> {
+  claim position.has_finished_side() and position.side == old position.side
+  claim @course.spends(result, old position.budget, position.budget)
+  claim @course.may_draw(old position, result)
+  claim if position.side is :head { @course.bytes_in(result) == old position.budget.lead }
+
+  start = position
+  var kinds = List<Int>(), odds = Odds.new(@course, @reach, position.side)
+  while not position.has_finished_side() {
+    invariant @course.leads(start, kinds, position)
+
+    for kind in @sprint(position, edit odds, edit rng) {
+      position = @course.step(position, kind)
+      kinds.push(kind)
+    }
+  }
+
+  shuffle(@course, start, edit kinds, edit rng)
+  kinds
+}
+
+// Guesses many steps, and returns those before the first dead end. Asking the solver costs far more
+// than a guess does, and if a text can finish from one position, it could from all the earlier
+// ones.
+fn Filler.sprint(self, start: Position, edit odds: Odds, edit rng: Rng) -> List<Int> {
+  var kinds = List<Int>(), reached = List<Position>(), position = start
+  while kinds.size < sprint_length
+      and not position.has_finished_side()
+      and not position.is_overspent() {
+    kind = odds.guess(position, edit rng) else break
+    position = @course.step(position, kind)
+    kinds.push(kind)
+    reached.push(position)
+  }
+
+  // A step that was set aside may be the only way on.
+  if kinds.is_empty() { return [@next_kind(start, edit rng)] }
+  if @reach.can_finish(position) { return kinds }
+
+  safe = reached.partition_point(each => @reach.can_finish(each))
+  odds.note_failure(if safe == 0 { start.latest } else { some(kinds[safe - 1]) }, kinds[safe])
+  kinds.truncate(safe)
+  kinds
+}
+
+// Picks by weight among the kinds after which the text can still finish on target.
+fn Filler.next_kind(self, position: Position, edit rng: Rng) -> Int {
+  pick(@course.frame.kinds.map(kind => kind.weight), edit rng, kind => {
+    @course.can_add(position.side, position.latest, kind)
+      and @reach.can_finish(@course.step(position, kind))
+  }) else panic("a draw always has a way to finish")
+}
