@@ -5,11 +5,12 @@ import ./kind { Kind }
 import ./merging { Merger, merger_changes, would_merge }
 import ./rules { Pair, Roles, Rule, forbid, named_in, pairs_of, pairs_that_spell, role_changes }
 
-// The other fields are what `kinds` was made from, which a plan needs for the ends of a text.
+// The other fields are what `kinds` was made from, which a plan needs for the ends of a text. Each
+// of the sources has some weight.
 pub type Alphabet {
   kinds: List<Kind>,
-  sources: ProofOnly<List<(Characters, Size)>>,
-  forbidden: ProofOnly<List<Rule>>,
+  internal readonly sources: List<(Characters, Size)>,
+  internal readonly forbidden: List<Rule>,
   internal readonly pairs: List<Pair>,
   mergers: ProofOnly<List<Merger>>,
 }
@@ -82,13 +83,7 @@ pub fn Alphabet.new(
 
   mergers: [Merger] = if may_merge { [] } else { Merger.all }
   kinds = sort_into_kinds(used, pairs, mergers)
-  Alphabet {
-    kinds,
-    sources: proof_only(sources),
-    forbidden: proof_only(forbidden),
-    pairs,
-    mergers: proof_only(mergers),
-  }
+  Alphabet { kinds, sources: used, forbidden, pairs, mergers: proof_only(mergers) }
 }
 
 fn sort_into_kinds(sources: [(Characters, Size)], pairs: [Pair], mergers: [Merger]) -> List<Kind> {

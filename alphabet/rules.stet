@@ -78,6 +78,12 @@ pub fn pairs_of(rule: Rule) -> List<Pair> {
   }
 }
 
+// Whether these neighbors are one of the pairs.
+pub fn any_forbids(pairs: [Pair], left: Str, right: Str) -> Bool {
+  (last, first) = (left.chars.last(), right.chars.first())
+  pairs.any(pair => matches(pair.left, left, last) and matches(pair.right, right, first))
+}
+
 // A cluster such as "ch" is several graphemes, so nothing in Unicode stops a "c" and an "h" from
 // spelling it by accident, and then being counted as one character. These pairs do.
 pub fn pairs_that_spell(source: Characters, is_supplied: fn(Str) -> Bool) -> List<Pair> {

@@ -1,0 +1,57 @@
+// A fixed part is a target's prefix or suffix. It needn't come from the alphabet, but it's counted
+// by the alphabet's clusters, and has to keep its rules.
+import unicode
+import ./alphabet { Alphabet }
+import ./rules { any_forbids, pairs_of }
+
+// Reads from the left. The longest run of whole graphemes that spells a cluster is one character,
+// and otherwise one grapheme is.
+pub fn characters_in(text: Str, alphabet: Alphabet) -> List<Str> {
+  if text.is_empty() { return [] }
+
+  var clusters_by_start = Map<Text, List<Str>>()
+  for cluster in long_clusters(alphabet).sorted_by(each => -each.size) {
+    clusters_by_start.get_or_insert(first_grapheme(cluster), []).push(cluster)
+  }
+
+  var characters = List<Str>(), rest = text
+  while not rest.is_empty() {
+    grapheme = first_grapheme(rest)
+    spelled =
+      clusters_by_start.get(grapheme)?.first_where(cluster => begins_with_whole(rest, cluster))
+    size = spelled?.size else grapheme.size
+    characters.push(rest[..size])
+    rest = rest[size..]
+  }
+
+  characters
+}
+
+// Only the tester's rules apply inside a fixed part, and not those on merging or spelling.
+pub fn keeps_rules(characters: [Str], alphabet: Alphabet) -> Bool {
+  if characters.size < 2 { return true }
+  pairs = alphabet.forbidden.flat_map(rule => pairs_of(rule))
+  for at in 1..characters.size {
+    if any_forbids(pairs, characters[at - 1], characters[at]) { return false }
+  }
+
+  true
+}
+
+// The supplied clusters that have several graphemes.
+fn long_clusters(alphabet: Alphabet) -> List<Str> {
+  var clusters = List<Str>()
+  for (source, _) in alphabet.sources {
+    if source is :cluster(text) and first_grapheme(text) != text { clusters.push(text) }
+  }
+
+  clusters
+}
+
+fn first_grapheme(text: Str) -> Str {
+  unicode.graphemes(text).first() else panic("the text isn't empty")
+}
+
+fn begins_with_whole(text: Str, cluster: Str) -> Bool {
+  text.starts_with(cluster) and unicode.grapheme_start(text, cluster.size) == cluster.size
+}
