@@ -26,7 +26,8 @@ pub type Rule = rules.Rule
 pub type Alphabet = alphabets.Alphabet
 pub type InvalidAlphabet = alphabets.InvalidAlphabet
 
-// One or more of `bytes`, `code_units` and `characters`, and perhaps a `straddle`.
+// One or more of `bytes`, `code_units` and `characters`, and perhaps a `straddle`, a `prefix` and a
+// `suffix`.
 pub type Target = targets.Target
 
 // `:code_point(boundary)` or `:character(boundary)`.

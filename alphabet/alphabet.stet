@@ -12,7 +12,7 @@ pub type Alphabet {
   internal readonly sources: List<(Characters, Size)>,
   internal readonly forbidden: List<Rule>,
   internal readonly pairs: List<Pair>,
-  mergers: ProofOnly<List<Merger>>,
+  internal readonly mergers: List<Merger>,
 }
   // The kinds have all of the tester's characters, and no others.
   claim every character: Text { have(@kinds, character) == supplies(@sources, character) }
@@ -83,7 +83,7 @@ pub fn Alphabet.new(
 
   mergers: [Merger] = if may_merge { [] } else { Merger.all }
   kinds = sort_into_kinds(used, pairs, mergers)
-  Alphabet { kinds, sources: used, forbidden, pairs, mergers: proof_only(mergers) }
+  Alphabet { kinds, sources: used, forbidden, pairs, mergers }
 }
 
 fn sort_into_kinds(sources: [(Characters, Size)], pairs: [Pair], mergers: [Merger]) -> List<Kind> {

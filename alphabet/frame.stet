@@ -1,5 +1,6 @@
 // The kinds that the drawn part of a text is made of, and which of them may stand at each end.
 import ./alphabet { Alphabet, kinds_of }
+import ./fixed { keeps_rules }
 import ./kind { Kind }
 import ./rules { Roles, no_character }
 
@@ -8,19 +9,37 @@ pub type Frame {
   pub readonly kinds: List<Kind>,
   pub readonly may_be_first: List<Bool>,
   pub readonly may_be_last: List<Bool>,
+  pub readonly may_be_empty: Bool,
   alphabet: ProofOnly<Alphabet>,
 }
   claim identical(@kinds, kinds_of(@alphabet))
 
-pub fn Frame.of(alphabet: Alphabet) -> Frame {
+// `prefix` and `suffix` are the characters of the fixed parts. Returns none if a rule is broken
+// inside one.
+pub fn Frame.of(alphabet: Alphabet, prefix: [Str], suffix: [Str]) -> Frame? {
+  if not keeps_rules(prefix, alphabet) or not keeps_rules(suffix, alphabet) { return none }
+
   kinds = kinds_of(alphabet)
   outside = Roles.of(no_character, alphabet.pairs, [])
+  (before, after) =
+    (roles_at_join(prefix.last(), alphabet), roles_at_join(suffix.first(), alphabet))
   Frame {
     kinds,
-    may_be_first: kinds.map(kind => outside.can_precede(kind.roles)),
-    may_be_last: kinds.map(kind => kind.roles.can_precede(outside)),
+    may_be_first: kinds.map(
+      kind => outside.can_precede(kind.roles) and before.can_precede(kind.roles)
+    ),
+    may_be_last: kinds.map(
+      kind => kind.roles.can_precede(outside) and kind.roles.can_precede(after)
+    ),
+    may_be_empty: before.can_precede(after),
     alphabet: proof_only(alphabet),
   }
+}
+
+// An empty fixed part has no character there, so anything may touch it.
+fn roles_at_join(character: Str?, alphabet: Alphabet) -> Roles {
+  text = character else return Roles { left_in: [], right_in: [] }
+  Roles.of(text, alphabet.pairs, alphabet.mergers)
 }
 
 pub spec fn Frame.drawn_from(self) -> Alphabet { @alphabet }

@@ -1,4 +1,5 @@
-// The steps that a text may take toward its target, one kind of character at a time.
+// The steps that the drawn part of a text may take toward its target, one kind of character at a
+// time.
 //
 // A text with a straddle is drawn outward from its pivot, which is the character that lies across
 // the boundary. The head is drawn backward from there, and then the tail forward. Any other text is
@@ -8,6 +9,7 @@ import ../solver/amount { Amount }
 import ../solver/graph { Edge, Graph, State }
 import ./target { Target }
 
+// `target` is for the drawn part alone, so it has no prefix or suffix.
 internal data Course { frame: Frame, target: Target }
 
 internal type Side = head | tail
@@ -63,7 +65,7 @@ internal fn Course.can_add(self, side: Side, latest: Int?, kind: Int) -> Bool {
 
 // Whether a side may stop here. The head is drawn backward, so it stops at the first character.
 internal fn Course.can_end(self, side: Side, latest: Int?) -> Bool {
-  kind = latest else return true
+  kind = latest else return side is :head or @frame.may_be_empty
   match side {
     :head => @frame.may_be_first[kind]
     :tail => @frame.may_be_last[kind]

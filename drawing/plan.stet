@@ -1,10 +1,12 @@
 // Works out which mixtures can finish on a target, and draws among them.
 import random { Rng }
 import ../alphabet/alphabet { Alphabet }
+import ../alphabet/fixed { characters_in }
 import ../alphabet/frame { Frame }
 import ./course { Course }
 import ./filler { Filler }
 import ./promise { Reading }
+import ./remainder { Remainder }
 import ./target { Target }
 
 pub type Refusal = impossible | no_size
@@ -19,7 +21,7 @@ pub Refusal is Shown {
 }
 
 // A plan only exists for a target that can be met, so drawing from one can't fail.
-pub type Plan { filler: Filler }
+pub type Plan { target: Target, filler: Filler }
 
 pub fn Plan.new(alphabet: Alphabet, target: Target) -> Plan fails Refusal {
   claim if succeeds {
@@ -30,11 +32,15 @@ pub fn Plan.new(alphabet: Alphabet, target: Target) -> Plan fails Refusal {
     == (target.bytes is none and target.code_units is none and target.characters is none)
 
   if not target.has_size() { fail :no_size }
-  filler = Filler.of(Course { frame: Frame.of(alphabet), target }) else fail :impossible
-  Plan { filler }
+  (prefix, suffix) =
+    (characters_in(target.prefix, alphabet), characters_in(target.suffix, alphabet))
+  remainder = Remainder.of(target, prefix, suffix) else fail :impossible
+  frame = Frame.of(alphabet, prefix, suffix) else fail :impossible
+  filler = Filler.of(Course { frame, target: remainder.target }) else fail :impossible
+  Plan { target, filler }
 }
 
-pub fn Plan.target(self) -> Target { @filler.course.target }
+pub fn Plan.target(self) -> Target { @target }
 
 pub spec fn Plan.drawn_from(self) -> Alphabet { @filler.course.frame.drawn_from() }
 
@@ -47,5 +53,5 @@ pub fn Plan.draw(self, edit rng: Rng) -> Text {
 
   claim any reading: Reading { reading.is_valid(result, @drawn_from(), @target()) }
 
-  @filler.draw(edit rng)
+  @target.prefix + @filler.draw(edit rng) + @target.suffix
 }

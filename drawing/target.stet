@@ -3,11 +3,16 @@ import ../solver/amount { Amount }
 
 // Bytes are those of UTF-8, and code units those of UTF-16. A measure that's left out may come to
 // anything.
+//
+// The text is the prefix, then the drawn characters, then the suffix. The counts and the boundary
+// are those of the whole text.
 pub data Target {
   bytes: Size? = none,
   code_units: Size? = none,
   characters: Size? = none,
   straddle: Straddle? = none,
+  prefix: Text = "",
+  suffix: Text = "",
 }
 
 // Asks that cutting the text after this many bytes would cut something in two. With `code_point`,
@@ -18,6 +23,13 @@ pub type Straddle = code_point(Size) | character(Size)
 internal fn Straddle.boundary(self) -> Size {
   match self {
     :code_point(boundary) | :character(boundary) => boundary
+  }
+}
+
+internal fn Straddle.moved_to(self, boundary: Size) -> Straddle {
+  match self {
+    :code_point(_) => :code_point(boundary)
+    :character(_) => :character(boundary)
   }
 }
 
