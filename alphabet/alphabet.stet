@@ -1,6 +1,6 @@
 // Sorts a tester's ranges and clusters into kinds.
 import ../solver/amount { Amount }
-import ./characters { Characters, seams_of, size_of_character, supplies }
+import ./characters { Characters, character_count, seams_of, size_of_character, supplies }
 import ./kind { Kind }
 import ./merging { Merger, merger_changes, would_merge }
 import ./rules { Pair, Roles, Rule, forbid, named_in, pairs_of, pairs_that_spell, role_changes }
@@ -147,13 +147,6 @@ fn check_rules(forbidden: [Rule], sources: [(Characters, Size)]) fails InvalidAl
 
 fn is_supplied(character: Str, sources: [(Characters, Size)]) -> Bool {
   sources.any(((source, _)) => source.has(character))
-}
-
-fn character_count(run: Characters) -> Int {
-  match run {
-    :range(first, last) => Int(last) - Int(first) + 1
-    :cluster(_) => 1
-  }
 }
 
 // The rest is for proofs.

@@ -97,6 +97,17 @@ internal fn Characters.runs(self, starts: [Int]) -> List<Characters> {
   runs
 }
 
+internal fn character_count(run: Characters) -> Int {
+  match run {
+    :range(first, last) => Int(last) - Int(first) + 1
+    :cluster(_) => 1
+  }
+}
+
+pub fn begins_with_any(character: Str, chars: [Char]) -> Bool {
+  character.chars.first() is some(first) and chars.has(first)
+}
+
 pub fn char_at(code: Int) -> Char { Char.of(u32(code)) else panic("a run has no surrogates") }
 
 pub fn size_of_character(character: Str) -> Amount {

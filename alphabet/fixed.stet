@@ -38,6 +38,26 @@ pub fn keeps_rules(characters: [Str], alphabet: Alphabet) -> Bool {
   true
 }
 
+// The code points that would go on spelling a cluster which the prefix's last characters begin.
+pub fn continuations(prefix: [Str], alphabet: Alphabet) -> List<Char> {
+  may_merge = alphabet.mergers.is_empty()
+  if may_merge or prefix.is_empty() { return [] }
+
+  text = prefix.join("")
+  var chars = Set<Char>()
+  for cluster in long_clusters(alphabet) {
+    var size = 0
+    for character in reverse prefix {
+      size += character.size
+      if size >= cluster.size { break }
+      rest = cluster.strip_prefix(text[text.size - size..]) else continue
+      _ = chars.add(rest.chars.first() else panic("the cluster is longer"))
+    }
+  }
+
+  chars.keys()
+}
+
 // The supplied clusters that have several graphemes.
 fn long_clusters(alphabet: Alphabet) -> List<Str> {
   var clusters = List<Str>()

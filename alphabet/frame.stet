@@ -1,6 +1,7 @@
 // The kinds that the drawn part of a text is made of, and which of them may stand at each end.
 import ./alphabet { Alphabet, kinds_of }
-import ./fixed { keeps_rules }
+import ./characters { begins_with_any }
+import ./fixed { continuations, keeps_rules }
 import ./kind { Kind }
 import ./rules { Roles, no_character }
 
@@ -12,28 +13,35 @@ pub type Frame {
   pub readonly may_be_empty: Bool,
   alphabet: ProofOnly<Alphabet>,
 }
-  claim identical(@kinds, kinds_of(@alphabet))
 
 // `prefix` and `suffix` are the characters of the fixed parts. Returns none if a rule is broken
 // inside one.
 pub fn Frame.of(alphabet: Alphabet, prefix: [Str], suffix: [Str]) -> Frame? {
   if not keeps_rules(prefix, alphabet) or not keeps_rules(suffix, alphabet) { return none }
 
-  kinds = kinds_of(alphabet)
+  // The alphabet's kinds don't tell apart the characters that would spell a cluster with this
+  // prefix.
+  spelling = continuations(prefix, alphabet)
+  kinds = if spelling.is_empty() {
+    copy kinds_of(alphabet)
+  } else {
+    kinds_of(alphabet).flat_map(kind => kind.split(spelling))
+  }
+
   outside = Roles.of(no_character, alphabet.pairs, [])
   (before, after) =
     (roles_at_join(prefix.last(), alphabet), roles_at_join(suffix.first(), alphabet))
-  Frame {
-    kinds,
-    may_be_first: kinds.map(
-      kind => outside.can_precede(kind.roles) and before.can_precede(kind.roles)
-    ),
-    may_be_last: kinds.map(
-      kind => kind.roles.can_precede(outside) and kind.roles.can_precede(after)
-    ),
-    may_be_empty: before.can_precede(after),
-    alphabet: proof_only(alphabet),
-  }
+
+  may_be_first = kinds.map(kind => {
+    outside.can_precede(kind.roles)
+      and before.can_precede(kind.roles)
+      and (spelling.is_empty() or not begins_with_any(kind.sample(), spelling))
+  })
+
+  may_be_last = kinds.map(kind => kind.roles.can_precede(outside) and kind.roles.can_precede(after))
+  may_be_empty = before.can_precede(after)
+    and not (suffix.first() is some(first) and begins_with_any(first, spelling))
+  Frame { kinds, may_be_first, may_be_last, may_be_empty, alphabet: proof_only(alphabet) }
 }
 
 // An empty fixed part has no character there, so anything may touch it.

@@ -2,7 +2,9 @@
 // kinds, and its characters are picked last.
 import random { Rng }
 import ../solver/amount { Amount }
-import ./characters { Characters, all_have_seams, all_have_size, are_seams, char_at }
+import ./characters {
+  Characters, all_have_seams, all_have_size, are_seams, begins_with_any, char_at, character_count,
+}
 import ./rules { Roles }
 
 pub type Kind {
@@ -16,7 +18,7 @@ pub type Kind {
   claim every member in @members { all_have_seams(member.run, @seams) }
 
 // `weight_before` is the total weight of the earlier members.
-data Member { run: Characters, weight_before: F64 }
+data Member { run: Characters, weight: F64, weight_before: F64 }
 
 pub spec fn Kind.includes(self, character: [u8]) -> Bool {
   any member in @members { member.run.includes(character) }
@@ -35,11 +37,32 @@ pub fn Kind.add(edit self, take run: Characters, weight: F64) {
     @includes(character) == ((old self).includes(character) or run.includes(character))
   }
 
-  @members.push(Member { run, weight_before: @weight })
+  @members.push(Member { run, weight, weight_before: @weight })
   @weight += weight
 }
 
 pub fn Kind.can_precede(self, next: Kind) -> Bool { @roles.can_precede(next.roles) }
+
+// Parts the characters that begin with one of `chars` from the rest. Each keeps its weight.
+pub fn Kind.split(self, chars: [Char]) -> List<Kind> {
+  starts = chars.flat_map(char => [Int(char), Int(char) + 1])
+  var named = Kind.new(@size, @seams, @roles), others = Kind.new(@size, @seams, @roles)
+  for member in @members {
+    for run in member.run.runs(starts) {
+      weight = member.weight * F64(character_count(run)) / F64(character_count(member.run))
+      if begins_with_any(run.first(), chars) {
+        named.add(run, weight)
+      } else {
+        others.add(run, weight)
+      }
+    }
+  }
+
+  [others, named].filter(kind => not kind.members.is_empty())
+}
+
+// One of the kind's characters.
+pub fn Kind.sample(self) -> Text { @members[0].run.first() }
 
 // Picks one of the kind's characters by weight, and appends it to `text`.
 pub fn Kind.write(self, edit text: Text, edit rng: Rng) {

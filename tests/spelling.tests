@@ -1,4 +1,4 @@
-// A cluster of several graphemes is never spelled by accident.
+// A text reads back, from the left and longest first, as it was made.
 import exacttext { Alphabet, Characters, Target }
 import ./draws { draws, texts }
 import ./model { Model }
@@ -31,6 +31,57 @@ test "a cluster may be spelled if neighbors may merge, or if its weight is 0" {
 test "a cluster's letters may appear if they begin inside another cluster" {
   alphabet = Alphabet.new(clusters(["xc", "h", "ch"]))
   expect texts(alphabet, Target { bytes: 3, characters: 2 }) == ["chh", "hch", "hxc", "xch"]
+}
+
+test "a cluster isn't spelled from the end of a prefix" {
+  alphabet = Alphabet.new(clusters(["p", "x", "&amp;"]))
+  expect texts(alphabet, Target { bytes: 4, prefix: "&am" }) == ["&amx"]
+  expect texts(alphabet, Target { bytes: 4, prefix: "&a=" }) == ["&a=p", "&a=x"]
+  expect texts(alphabet, Target { bytes: 9, prefix: "&amp;&am" }) == ["&amp;&amx"]
+  expect texts(alphabet, Target { bytes: 4, prefix: "&am", suffix: "p" }) fails :impossible
+  expect texts(alphabet, Target { bytes: 5, prefix: "&am", suffix: "p" }) == ["&amxp"]
+}
+
+test "a prefix may begin several clusters, but not from inside a character" {
+  alphabet = Alphabet.new(clusters(["abx", "by", "cb"]) + [(:range('x', 'z'), 9)])
+  expect texts(alphabet, Target { bytes: 3, prefix: "ab" }) == ["abz"]
+  expect texts(alphabet, Target { bytes: 3, prefix: "cb" }) == ["cbx", "cby", "cbz"]
+}
+
+test "a cluster isn't spelled into a suffix" {
+  alphabet = Alphabet.new(clusters(["&", "x", "&amp;"]))
+  expect texts(alphabet, Target { bytes: 5, suffix: "amp;" }) == ["xamp;"]
+}
+
+test "a fixed part may hold what could not be drawn" {
+  alphabet = Alphabet.new(clusters([".", "...", "a"]))
+  expect texts(alphabet, Target { bytes: 7, prefix: "../", suffix: "/.." })
+    == [".././..", "../a/.."]
+}
+
+test "a prefix may spell a cluster if neighbors may merge, or if its weight is 0" {
+  alphabet = each(
+    Alphabet.new(clusters(["h", "ch"]), may_merge: true),
+    Alphabet.new(clusters(["h"]) + [(:cluster("ch"), 0)]),
+  )
+
+  expect texts(alphabet, Target { bytes: 2, characters: 2, prefix: "c" }) == ["ch"]
+}
+
+test "a letter that can't follow the prefix takes only its own weight from its range" {
+  alphabet = Alphabet.new([(:range('g', 'j'), 4), (:cluster("é"), 1), (:cluster("ch"), 1)])
+  drawn = draws(alphabet, Target { characters: 3, prefix: "c" }, 3000)
+  expect not drawn.any(text => text.starts_with("ch"))
+  for first in ["g", "i", "j", "é"] {
+    expect 510 < drawn.count(text => text.starts_with("c{first}")) < 690
+  }
+
+  for last in ["g", "i", "j", "é"] { expect 410 < drawn.count(text => text.ends_with(last)) < 590 }
+}
+
+test "the rarest letter follows the prefix if the commonest can't" {
+  alphabet = Alphabet.new([(:cluster("h"), 1 << 56), (:cluster("x"), 1), (:cluster("ch"), 1)])
+  expect texts(alphabet, Target { bytes: 3, characters: 3, prefix: "c" }) == ["cxh"]
 }
 
 // Counts a text's characters as a tester would, by taking the longest one that fits at each place.
