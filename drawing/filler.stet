@@ -8,7 +8,8 @@ import ./promise { Reading }
 import ./reach { Reach }
 import ./shuffling { shuffle }
 
-internal type Filler { internal readonly course: Course, reach: Reach }
+// `reach` has to say that the course's target can be met.
+internal data Filler { course: Course, reach: Reach }
 
 // How many steps are guessed before the solver is asked about them.
 const sprint_length = 1024

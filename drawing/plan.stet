@@ -4,6 +4,7 @@ import ../alphabet/alphabet { Alphabet }
 import ../alphabet/fixed { characters_in }
 import ../alphabet/frame { Frame }
 import ./course { Course }
+import ./crossing { Crossing }
 import ./filler { Filler }
 import ./promise { Reading }
 import ./remainder { Remainder }
@@ -21,7 +22,11 @@ pub Refusal is Shown {
 }
 
 // A plan only exists for a target that can be met, so drawing from one can't fail.
-pub type Plan { target: Target, filler: Filler }
+// Only claims read `alphabet`.
+pub type Plan { target: Target, middle: Middle, alphabet: ProofOnly<Alphabet> }
+
+// How the characters between the fixed parts are drawn.
+type Middle = filler(Filler) | crossing(Crossing)
 
 pub fn Plan.new(alphabet: Alphabet, target: Target) -> Plan fails Refusal {
   claim if succeeds {
@@ -36,13 +41,17 @@ pub fn Plan.new(alphabet: Alphabet, target: Target) -> Plan fails Refusal {
     (characters_in(target.prefix, alphabet), characters_in(target.suffix, alphabet))
   remainder = Remainder.of(target, prefix, suffix) else fail :impossible
   frame = Frame.of(alphabet, prefix, suffix) else fail :impossible
+  if Crossing.of(frame, remainder) is some(crossing) {
+    return Plan { target, middle: :crossing(crossing), alphabet: proof_only(alphabet) }
+  }
+
   filler = Filler.of(Course { frame, target: remainder.target }) else fail :impossible
-  Plan { target, filler }
+  Plan { target, middle: :filler(filler), alphabet: proof_only(alphabet) }
 }
 
 pub fn Plan.target(self) -> Target { @target }
 
-pub spec fn Plan.drawn_from(self) -> Alphabet { @filler.course.frame.drawn_from() }
+pub spec fn Plan.drawn_from(self) -> Alphabet { @alphabet }
 
 pub fn Plan.draw(self, edit rng: Rng) -> Text {
   claim if @target().bytes is some(bytes) { result.size == bytes }
@@ -53,5 +62,10 @@ pub fn Plan.draw(self, edit rng: Rng) -> Text {
 
   claim any reading: Reading { reading.is_valid(result, @drawn_from(), @target()) }
 
-  @target.prefix + @filler.draw(edit rng) + @target.suffix
+  drawn = match @middle {
+    :filler(filler) => filler.draw(edit rng)
+    :crossing(crossing) => crossing.draw(edit rng)
+  }
+
+  @target.prefix + drawn + @target.suffix
 }

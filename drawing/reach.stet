@@ -3,6 +3,7 @@ import ../solver/amount { Amount }
 import ../solver/endings { Endings }
 import ../solver/joint { Joint }
 import ./course { Course, Position, Side, state_after }
+import ./target { Target }
 
 internal type Reach = tail_only(Endings) | both_sides(Joint)
 
@@ -15,6 +16,16 @@ internal fn Reach.of(course: Course) -> Reach? {
 
   reach = Reach.both_sides(Joint.of(Endings.of(course.graph(:head), budget), tails))
   if course.openings().any(opening => reach.can_finish(opening)) { reach } else { none }
+}
+
+// For a course with no straddle, whose target may be too large. It knows of every smaller one too.
+internal fn Reach.up_to(course: Course) -> Reach {
+  :tail_only(Endings.of(course.graph(:tail), course.target.budget()))
+}
+
+// The target has no straddle.
+internal fn Reach.can_meet(self, target: Target) -> Bool {
+  @can_finish(Position { side: :tail, pivot: none, latest: none, budget: target.budget() })
 }
 
 internal fn Reach.can_finish(self, position: Position) -> Bool {

@@ -1,0 +1,39 @@
+// With no count of bytes, the suffix has no fixed place. The boundary may then fall inside a drawn
+// character, or at one of many places in the suffix, and each of those gives the drawn part a size.
+//
+// Picking a place at random would force a mixture that ignores the weights. So a trial row is drawn
+// without the straddle, and the place is the one that comes nearest to it.
+import random { Rng }
+import ../alphabet/frame { Frame }
+import ./course { Course }
+import ./filler { Filler }
+import ./reach { Reach }
+import ./remainder { Remainder }
+import ./target { Target }
+
+// `across` puts a drawn character across the boundary, if one can go there. `reach` is for the rows
+// that have one of the remainder's sizes instead.
+internal type Crossing { remainder: Remainder, trial: Filler, across: Filler?, reach: Reach }
+
+// Returns none if the drawn part can have none of the remainder's sizes.
+internal fn Crossing.of(frame: Frame, remainder: Remainder) -> Crossing? {
+  largest = try remainder.sizes.max()
+  trial = try Filler.of(Course { frame, target: Target { ..remainder.target, straddle: none } })
+  reach = Reach.up_to(Course { frame, target: remainder.sized(largest) })
+  if not remainder.sizes.any(size => reach.can_meet(remainder.sized(size))) { return none }
+
+  across = Filler.of(Course { frame, target: remainder.target })
+  Crossing { remainder, trial, across, reach }
+}
+
+internal fn Crossing.draw(self, edit rng: Rng) -> Text {
+  trial_size = @trial.draw(edit rng).size
+  is_past = @remainder.target.straddle is some(straddle) and straddle.boundary() < trial_size
+  if is_past and @across is some(across) { return across.draw(edit rng) }
+
+  nearest_first = @remainder.sizes.sorted_by(size => (size - trial_size).abs())
+  size = nearest_first.first_where(each => @reach.can_meet(@remainder.sized(each)))
+    else panic("one of a crossing's sizes can be met")
+  course = Course { frame: @trial.course.frame, target: @remainder.sized(size) }
+  Filler { course, reach: @reach }.draw(edit rng)
+}
