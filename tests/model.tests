@@ -34,6 +34,57 @@ fn Model.starts_to_spell(self, left: Str, right: Str) -> Bool {
   @characters.any(character => character.starts_with(left + right.first_chars(1)))
 }
 
+// The whole text's characters, if `drawn` may come between the target's prefix and suffix. `drawn`
+// is one of `rows`.
+pub fn Model.framed(self, drawn: [Text], target: Target) -> List<Text>? {
+  for rule in @forbidden {
+    if rule is :never_first(named) and drawn.first() is some(first) and starts_in(first, named) {
+      return none
+    }
+
+    if rule is :never_last(named) and drawn.last() is some(last) and ends_in(last, named) {
+      return none
+    }
+  }
+
+  (prefix, suffix) = (@read(target.prefix), @read(target.suffix))
+  row = prefix + drawn + suffix
+  for at in 1..row.size {
+    if @forbidden.any(rule => forbids(rule, row[at - 1], row[at])) { return none }
+  }
+
+  if @may_merge { return row }
+  if visible_characters(row.join("")) != row.flat_map(each => visible_characters(each)) {
+    return none
+  }
+
+  for start in 0..prefix.size {
+    if row.get(prefix.size) is some(next) and @starts_to_spell(prefix[start..].join(""), next) {
+      return none
+    }
+  }
+
+  if drawn.last() is some(last) and suffix.first() is some(next) and @starts_to_spell(last, next) {
+    return none
+  }
+
+  row
+}
+
+// From the left, the longest run of whole graphemes that is a supplied character, or else one.
+pub fn Model.read(self, text: Str) -> List<Text> {
+  graphemes = visible_characters(text)
+  var row = List<Text>(), start = 0
+  while start < graphemes.size {
+    var end = graphemes.size
+    while end > start + 1 and not @characters.has(graphemes[start..end].join("")) { end -= 1 }
+    row.push(graphemes[start..end].join(""))
+    start = end
+  }
+
+  row
+}
+
 pub fn visible_characters(text: Str) -> List<Text> {
   var row = List<Text>()
   for grapheme in unicode.graphemes(text) { row.push(grapheme) }
