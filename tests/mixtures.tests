@@ -11,12 +11,15 @@ const draw_count = 500
 const menu: List<Text> = ["a", "b", "é", "中", "😀", "\u{301}", "\u{600}"]
 
 type Dish = Int where 0 <= it < 7
+type Slot = Int where 0 <= it < 3
 type Weight = Int where 1 <= it <= 9
 
 // `sample` picks the text whose sizes the target asks for.
 data World {
   dishes: [(Dish, Weight); 3],
   is_forbidden: [[Bool; 3]; 3],
+  never_first: Slot?,
+  never_last: Slot?,
   sample: u16,
   counts_bytes: Bool,
   boundary: u8?,
@@ -33,6 +36,8 @@ fn World.model(self) -> Model {
     }
   }
 
+  if @never_first is some(at) { forbidden.push(:never_first(:cluster(characters[at]))) }
+  if @never_last is some(at) { forbidden.push(:never_last(:cluster(characters[at]))) }
   Model { characters: Set.of(characters).keys(), forbidden, may_merge: false }
 }
 
@@ -100,7 +105,7 @@ fn mixture(text: Str) -> Text { text.char_list().sorted().map(char => "{char}").
 
 test "each character is drawn by weight, among those that let the text finish" (world: World) {
   expected = world.model()
-  rows = expected.rows(longest)
+  rows = expected.rows(longest).filter_map(row => expected.framed(row, Target {}))
   target = world.target(rows[rows.size - 1 - Int(world.sample) % rows.size], expected.characters)
   sources = world.dishes.map(((dish, weight)) => (Characters.cluster(menu[dish]), Size(weight)))
   drawn = draws(Alphabet.new(sources, expected.forbidden), target, draw_count).map(mixture)
