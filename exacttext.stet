@@ -10,6 +10,8 @@ pub module
 import random { Rng }
 import ./alphabet/alphabet as alphabets
 import ./alphabet/characters
+import ./alphabet/fixed { characters_in }
+import ./alphabet/row { row_of }
 import ./alphabet/rules
 import ./drawing/plan
 import ./drawing/promise { Reading }
@@ -39,16 +41,24 @@ pub type Refusal = plan.Refusal
 
 // Draws one text that meets the target, or fails with `:impossible` if there is none.
 pub fn draw(alphabet: Alphabet, target: Target, edit rng: Rng) -> Text fails Refusal {
+  claim if succeeds {
+    result.starts_with(target.prefix) and result.ends_with(target.suffix)
+  }
+
   claim if succeeds and target.bytes is some(bytes) { result.size == bytes }
   claim if succeeds and target.code_units is some(code_units) { result.utf16_size() == code_units }
   claim if succeeds and target.straddle is some(:code_point(cut)) {
     cut < result.size and not result.is_boundary(cut)
   }
 
-  // It's a row of the tester's characters, each one whole, with the count and the straddle that the
-  // target asks for, and with no forbidden neighbors.
+  // It's the prefix, a row of the tester's characters, each one whole, and the suffix. It has the
+  // count and the straddle that the target asks for, no forbidden neighbors, and no barred end.
   claim if succeeds {
-    any reading: Reading { reading.is_valid(result, alphabet, target) }
+    any reading: Reading {
+      reading.is_valid(result, alphabet, target)
+        and reading.prefix == row_of(characters_in(target.prefix, alphabet))
+        and reading.suffix == row_of(characters_in(target.suffix, alphabet))
+    }
   }
 
   claim if fails { identical(rng, old rng) }

@@ -25,11 +25,30 @@ pub spec fn Alphabet.forbids(self, left: [u8], right: [u8]) -> Bool {
   forbid(@forbidden, left, right) or would_merge(@mergers, left, right)
 }
 
+pub spec fn Alphabet.has_rule_against(self, left: [u8], right: [u8]) -> Bool {
+  opaque
+  forbid(@forbidden, left, right)
+}
+
+pub spec fn Alphabet.bars_first(self, character: [u8]) -> Bool {
+  opaque
+  rules.bar_first(@forbidden, character)
+}
+
+pub spec fn Alphabet.bars_last(self, character: [u8]) -> Bool {
+  opaque
+  rules.bar_last(@forbidden, character)
+}
+
 // Whether this is one of the tester's characters.
 pub spec fn Alphabet.supplies(self, character: [u8]) -> Bool { supplies(@sources, character) }
 
 // This isn't a method, so that the package's users don't see it.
-pub fn kinds_of(alphabet: Alphabet) -> [Kind] { alphabet.kinds }
+pub fn kinds_of(alphabet: Alphabet) -> [Kind] {
+  claim every kind in result { alphabet.vouches_for(kind) }
+
+  alphabet.kinds
+}
 
 // Each case has a position in the list that was given, counting from 0.
 pub type InvalidAlphabet = empty_source(Int) | backward_rule(Int) | unknown_cluster(Int)
@@ -65,6 +84,21 @@ pub fn Alphabet.new(
           == (forbid(forbidden, left, right)
             or (not may_merge and would_merge(Merger.all, left, right)))
       }
+    }
+  }
+
+  claim if succeeds {
+    every left: Text {
+      every right: Text {
+        result.has_rule_against(left, right) == forbid(forbidden, left, right)
+      }
+    }
+  }
+
+  claim if succeeds {
+    every character: Text {
+      result.bars_first(character) == rules.bar_first(forbidden, character)
+        and result.bars_last(character) == rules.bar_last(forbidden, character)
     }
   }
 
@@ -163,28 +197,27 @@ spec fn have_their_roles(kinds: [Kind], pairs: [Pair], mergers: [Merger]) -> Boo
   }
 }
 
-// If one kind can precede another, then any of its characters may precede any of the other's.
-pub proof fn kinds_speak_for_characters(
+// The kind has only the tester's characters, and each of them has its roles.
+internal spec fn Alphabet.vouches_for(self, kind: Kind) -> Bool {
+  every character: Text {
+    if kind.includes(character) { @supplies(character) and @gives_roles(character, kind.roles) }
+  }
+}
+
+internal spec fn Alphabet.gives_roles(self, character: [u8], roles: Roles) -> Bool {
+  roles.suit(character, @pairs, @mergers)
+}
+
+// If one character's roles can precede another's, then so may the character.
+pub proof fn roles_speak_for_characters(
   alphabet: Alphabet,
-  a: Int,
-  b: Int,
-  left: Text,
-  right: Text,
+  left: [u8],
+  a: Roles,
+  right: [u8],
+  b: Roles,
 ) {
-  spec kinds = kinds_of(alphabet)
-
-  require 0 <= a < kinds.size, 0 <= b < kinds.size
-  require kinds[a].includes(left), kinds[b].includes(right), kinds[a].can_precede(kinds[b])
-
+  require alphabet.gives_roles(left, a), alphabet.gives_roles(right, b), a.can_precede(b)
   claim not alphabet.forbids(left, right)
 
-  rules.roles_keep_apart(
-    left,
-    right,
-    kinds[a].roles,
-    kinds[b].roles,
-    alphabet.pairs,
-    alphabet.mergers,
-    alphabet.forbidden,
-  )
+  rules.roles_keep_apart(left, right, a, b, alphabet.pairs, alphabet.mergers, alphabet.forbidden)
 }

@@ -2,11 +2,14 @@
 // by the alphabet's clusters, and has to keep its rules.
 import unicode
 import ./alphabet { Alphabet }
-import ./rules { any_forbids, pairs_of }
+import ./row { row_of }
+import ./rules { Roles, pairs_of }
 
 // Reads from the left. The longest run of whole graphemes that spells a cluster is one character,
 // and otherwise one grapheme is.
 pub fn characters_in(text: Str, alphabet: Alphabet) -> List<Str> {
+  claim row_of(result).text() == text.bytes
+
   if text.is_empty() { return [] }
 
   var clusters_by_start = Map<Text, List<Str>>()
@@ -16,6 +19,8 @@ pub fn characters_in(text: Str, alphabet: Alphabet) -> List<Str> {
 
   var characters = List<Str>(), rest = text
   while not rest.is_empty() {
+    invariant row_of(characters).text() + rest.bytes == text.bytes
+
     grapheme = first_grapheme(rest)
     spelled =
       clusters_by_start.get(grapheme)?.first_where(cluster => begins_with_whole(rest, cluster))
@@ -29,10 +34,29 @@ pub fn characters_in(text: Str, alphabet: Alphabet) -> List<Str> {
 
 // Only the tester's rules apply inside a fixed part, and not those on merging or spelling.
 pub fn keeps_rules(characters: [Str], alphabet: Alphabet) -> Bool {
+  claim if result { row_of(characters).may_be_fixed(alphabet) }
+
   if characters.size < 2 { return true }
   pairs = alphabet.forbidden.flat_map(rule => pairs_of(rule))
+  var previous = Roles.of(characters[0], pairs, [])
   for at in 1..characters.size {
-    if any_forbids(pairs, characters[at - 1], characters[at]) { return false }
+    invariant previous.suit(characters[at - 1], pairs, [])
+    invariant every i in 1..at {
+      not alphabet.has_rule_against(characters[i - 1], characters[i])
+    }
+
+    roles = Roles.of(characters[at], pairs, [])
+    if not previous.can_precede(roles) { return false }
+    proof rules.roles_keep_apart(
+      characters[at - 1],
+      characters[at],
+      previous,
+      roles,
+      pairs,
+      [],
+      alphabet.forbidden,
+    )
+    previous = roles
   }
 
   true

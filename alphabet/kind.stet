@@ -14,6 +14,7 @@ pub type Kind {
   pub readonly weight: F64 = 0.0,
   members: List<Member> = [],
 }
+  claim every member in @members { not member.run.is_empty() }
   claim every member in @members { all_have_size(member.run, @size) }
   claim every member in @members { all_have_seams(member.run, @seams) }
 
@@ -24,6 +25,12 @@ pub spec fn Kind.includes(self, character: [u8]) -> Bool {
   any member in @members { member.run.includes(character) }
 }
 
+pub spec fn Kind.is_part_of(self, whole: Kind) -> Bool {
+  @seams == whole.seams and @roles == whole.roles and every character: Text {
+    if @includes(character) { whole.includes(character) }
+  }
+}
+
 pub fn Kind.new(size: Amount, take seams: List<Int>, take roles: Roles) -> Kind {
   claim every character: Text { not result.includes(character) }
 
@@ -32,7 +39,7 @@ pub fn Kind.new(size: Amount, take seams: List<Int>, take roles: Roles) -> Kind 
 
 pub fn Kind.add(edit self, take run: Characters, weight: F64) {
   require all_have_size(run, @size)
-  proved require all_have_seams(run, @seams)
+  proved require all_have_seams(run, @seams), not run.is_empty()
   claim every character: Text {
     @includes(character) == ((old self).includes(character) or run.includes(character))
   }
@@ -45,16 +52,21 @@ pub fn Kind.can_precede(self, next: Kind) -> Bool { @roles.can_precede(next.role
 
 // Parts the characters that begin with one of `chars` from the rest. Each keeps its weight.
 pub fn Kind.split(self, chars: [Char]) -> List<Kind> {
+  claim every part in result { part.is_part_of(self) }
+
   starts = chars.flat_map(char => [Int(char), Int(char) + 1])
   var named = Kind.new(@size, @seams, @roles), others = Kind.new(@size, @seams, @roles)
   for member in @members {
+    invariant named.is_part_of(self) and others.is_part_of(self)
+
     for run in member.run.runs(starts) {
+      invariant named.is_part_of(self) and others.is_part_of(self)
+
       weight = member.weight * F64(character_count(run)) / F64(character_count(member.run))
-      if begins_with_any(run.first(), chars) {
-        named.add(run, weight)
-      } else {
-        others.add(run, weight)
-      }
+      edit part = if begins_with_any(run.first(), chars) { named } else { others }
+
+      // allow(slow-guard): checking its size reads a cluster just once more.
+      part.add(run, weight)
     }
   }
 

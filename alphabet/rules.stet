@@ -78,12 +78,6 @@ pub fn pairs_of(rule: Rule) -> List<Pair> {
   }
 }
 
-// Whether these neighbors are one of the pairs.
-pub fn any_forbids(pairs: [Pair], left: Str, right: Str) -> Bool {
-  (last, first) = (left.chars.last(), right.chars.first())
-  pairs.any(pair => matches(pair.left, left, last) and matches(pair.right, right, first))
-}
-
 // A cluster such as "ch" is several graphemes, so nothing in Unicode stops a "c" and an "h" from
 // spelling it by accident, and then being counted as one character. These pairs do.
 pub fn pairs_that_spell(source: Characters, is_supplied: fn(Str) -> Bool) -> List<Pair> {
@@ -239,4 +233,20 @@ pub proof fn roles_keep_apart(
     b.suit(right, pairs, mergers),
     a.can_precede(b)
   claim not forbid(rules, left, right) and not would_merge(mergers, left, right)
+}
+
+// A character whose roles let it touch the outside of the drawn part isn't barred from that end.
+pub proof fn roles_keep_from_ends(
+  character: [u8],
+  roles: Roles,
+  outside: Roles,
+  pairs: [Pair],
+  mergers: [Merger],
+  rules: [Rule],
+) {
+  require cover(pairs, rules),
+    roles.suit(character, pairs, mergers),
+    outside.suit(no_character, pairs, [])
+  claim if outside.can_precede(roles) { not bar_first(rules, character) }
+  claim if roles.can_precede(outside) { not bar_last(rules, character) }
 }

@@ -5,8 +5,10 @@
 // the boundary. The head is drawn backward from there, and then the tail forward. Any other text is
 // all tail.
 import ../alphabet/frame { Frame }
+import ../alphabet/row { Row }
 import ../solver/amount { Amount }
 import ../solver/graph { Edge, Graph, State }
+import ./promise { has_counts, has_straddle }
 import ./target { Target }
 
 // `target` is for the drawn part alone, so it has no prefix or suffix.
@@ -107,6 +109,12 @@ fn Course.state(self, side: Side, latest: Int?) -> State {
   State { edges, may_end: @can_end(side, latest) }
 }
 
+internal spec fn Course.is_met_by(self, drawn: Row) -> Bool {
+  drawn.fits_between(@frame.prefix, @frame.suffix, @frame.alphabet)
+    and has_counts(drawn, @target)
+    and has_straddle(drawn, @target)
+}
+
 // The claims about a draw are written in these terms. A row is a list of kinds.
 
 internal spec fn Course.bytes_in(self, row: [Int]) -> Int {
@@ -145,6 +153,7 @@ internal spec fn Course.is_opening(self, position: Position) -> Bool {
   pivot = position.pivot
     else return @target.straddle is none
       and position.side is :tail
+      and position.latest is none
       and position.budget == @target.budget()
   position.side is :head
     and position.latest == pivot
@@ -162,10 +171,29 @@ internal spec fn Course.may_add(self, side: Side, latest: Int, kind: Int) -> Boo
   if side is :head { @may_touch(kind, latest) } else { @may_touch(latest, kind) }
 }
 
-// Drawing the row from `start` makes no forbidden neighbors touch.
+// Drawing the row from `start` makes no forbidden neighbors touch, and begins as the frame allows.
 internal spec fn Course.may_draw(self, start: Position, row: [Int]) -> Bool {
   (if start.latest is some(latest) and row.size > 0 { @may_add(start.side, latest, row[0]) })
+    and (if start.latest is none and start.side is :tail and row.size > 0 {
+      @may_stop(:head, row[0])
+    })
     and every at in 1..row.size { @may_add(start.side, row[at - 1], row[at]) }
+}
+
+// The side may end with this kind.
+internal spec fn Course.may_stop(self, side: Side, kind: Int) -> Bool {
+  0 <= kind < @frame.kinds.size
+    and (if side is :head { @frame.may_be_first[kind] } else { @frame.may_be_last[kind] })
+}
+
+// The side may end once the row has been drawn from `start`.
+internal spec fn Course.may_finish(self, start: Position, row: [Int]) -> Bool {
+  if row.size > 0 { return @may_stop(start.side, row[row.size - 1]) }
+  if start.latest is some(latest) {
+    @may_stop(start.side, latest)
+  } else {
+    start.side is :head or @frame.may_be_empty
+  }
 }
 
 internal spec fn Course.leads(self, start: Position, row: [Int], end: Position) -> Bool {

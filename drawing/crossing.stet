@@ -13,10 +13,23 @@ import ./target { Target }
 
 // `across` puts a drawn character across the boundary, if one can go there. `reach` is for the rows
 // that have one of the remainder's sizes instead.
-internal type Crossing { remainder: Remainder, trial: Filler, across: Filler?, reach: Reach }
+internal type Crossing {
+  internal readonly remainder: Remainder,
+  internal readonly trial: Filler,
+  across: Filler?,
+  reach: Reach,
+}
+  claim if @across is some(across) {
+    identical(across.course.frame, @trial.course.frame)
+      and across.course.target == @remainder.target
+  }
 
 // Returns none if the drawn part can have none of the remainder's sizes.
 internal fn Crossing.of(frame: Frame, remainder: Remainder) -> Crossing? {
+  claim if result is some(crossing) {
+    crossing.remainder == remainder and identical(crossing.trial.course.frame, frame)
+  }
+
   largest = try remainder.sizes.max()
   trial = try Filler.of(Course { frame, target: Target { ..remainder.target, straddle: none } })
   reach = Reach.up_to(Course { frame, target: remainder.sized(largest) })
@@ -26,14 +39,19 @@ internal fn Crossing.of(frame: Frame, remainder: Remainder) -> Crossing? {
   Crossing { remainder, trial, across, reach }
 }
 
-internal fn Crossing.draw(self, edit rng: Rng) -> Text {
+// Decides what goes across the boundary in one text.
+internal fn Crossing.choose(self, edit rng: Rng) -> Filler {
+  claim identical(result.course.frame, @trial.course.frame)
+  claim result.course.target == @remainder.target
+    or any size in @remainder.sizes { result.course.target == @remainder.sized(size) }
+
   trial_size = @trial.draw(edit rng).size
   is_past = @remainder.target.straddle is some(straddle) and straddle.boundary() < trial_size
-  if is_past and @across is some(across) { return across.draw(edit rng) }
+  if is_past and @across is some(across) { return across }
 
   nearest_first = @remainder.sizes.sorted_by(size => (size - trial_size).abs())
   size = nearest_first.first_where(each => @reach.can_meet(@remainder.sized(each)))
     else panic("one of a crossing's sizes can be met")
   course = Course { frame: @trial.course.frame, target: @remainder.sized(size) }
-  Filler { course, reach: @reach }.draw(edit rng)
+  Filler { course, reach: @reach }
 }

@@ -1,10 +1,10 @@
 // Draws a row of characters that meets a course's target.
 import random { Rng }
-import ../alphabet/alphabet { kinds_speak_for_characters }
+import ../alphabet/frame { kinds_speak_for_row }
+import ../alphabet/row { Row }
 import ../solver/amount { Amount }
 import ./course { Course, Position }
 import ./odds { Odds, pick }
-import ./promise { Reading }
 import ./reach { Reach }
 import ./shuffling { shuffle }
 
@@ -16,31 +16,30 @@ const sprint_length = 1024
 
 // Returns none if no row can meet the target.
 internal fn Filler.of(take course: Course) -> Filler? {
+  claim if result is some(filler) { identical(filler.course, old course) }
+
   reach = try Reach.of(course)
   Filler { course, reach }
 }
 
 internal fn Filler.draw(self, edit rng: Rng) -> Text {
-  claim if @course.target.bytes is some(bytes) { result.size == bytes }
-  claim if @course.target.code_units is some(code_units) { result.utf16_size() == code_units }
-  claim if @course.target.straddle is some(:code_point(cut)) {
-    cut < result.size and not result.is_boundary(cut)
-  }
-
-  claim any reading: Reading {
-    reading.is_valid(result, @course.frame.drawn_from(), @course.target)
-  }
+  claim any row: Row { row.text() == result.bytes and @course.is_met_by(row) }
 
   kinds = @draw_kinds(edit rng)
   var text = ""
 
-  // The reading that the last claim asks for is what each write adds.
+  // The row that the claim asks for is what each write adds.
   spec var characters: List<List<u8>> = []
   for at, kind in kinds {
     invariant text.size == @course.bytes_in(kinds[..at])
     invariant text.utf16_size() == @course.code_units_in(kinds[..at])
     invariant characters.size == at and characters.flat_map(character => character) == text.bytes
-    invariant every i in 0..at { @course.has(kinds[i], characters[i]) }
+    invariant every i in 0..at {
+      is_utf8(characters[i])
+        and characters[i].size <= Size.max_items()
+        and @course.has(kinds[i], characters[i])
+    }
+
     invariant every i in 0..=at {
       characters[..i].sum(earlier => earlier.size) == @course.bytes_in(kinds[..i])
     }
@@ -56,25 +55,20 @@ internal fn Filler.draw(self, edit rng: Rng) -> Text {
     spec characters += [text.bytes[start..]]
   }
 
-  prove every at in 1..characters.size {
-    not @course.frame.drawn_from().forbids(characters[at - 1], characters[at])
-  } by {
-    kinds_speak_for_characters(
-      @course.frame.drawn_from(),
-      kinds[at - 1],
-      kinds[at],
-      characters[at - 1],
-      characters[at],
-    )
-  }
-
-  prove Reading { characters }.is_valid(text, @course.frame.drawn_from(), @course.target)
+  proof kinds_speak_for_row(@course.frame, kinds, Row { characters })
+  prove @course.is_met_by(Row { characters })
   text
 }
 
 fn Filler.draw_kinds(self, edit rng: Rng) -> List<Int> {
   claim @course.spends(result, @course.target.budget(), Amount {})
   claim every at in 1..result.size { @course.may_touch(result[at - 1], result[at]) }
+  claim if result.size == 0 {
+    @course.frame.may_be_empty
+  } else {
+    @course.may_stop(:head, result[0]) and @course.may_stop(:tail, result[result.size - 1])
+  }
+
   claim if @course.target.straddle is not none {
     any at in 0..result.size { @course.straddles(result, at) }
   }
@@ -103,7 +97,7 @@ fn Filler.draw_opening(self, edit rng: Rng) -> Position {
 fn Filler.draw_side(self, edit position: Position, edit rng: Rng) -> List<Int> {
   claim position.has_finished_side() and position.side == old position.side
   claim @course.spends(result, old position.budget, position.budget)
-  claim @course.may_draw(old position, result)
+  claim @course.may_draw(old position, result) and @course.may_finish(old position, result)
   claim if position.side is :head { @course.bytes_in(result) == old position.budget.lead }
 
   start = position
@@ -115,6 +109,10 @@ fn Filler.draw_side(self, edit position: Position, edit rng: Rng) -> List<Int> {
       position = @course.step(position, kind)
       kinds.push(kind)
     }
+  }
+
+  if not @course.can_end(position.side, position.latest) {
+    panic("a side only finishes where it may end")
   }
 
   shuffle(@course, start, edit kinds, edit rng)

@@ -3,11 +3,12 @@ import random { Rng }
 import ../alphabet/alphabet { Alphabet }
 import ../alphabet/fixed { characters_in }
 import ../alphabet/frame { Frame }
+import ../alphabet/row { Row, row_of }
 import ./course { Course }
 import ./crossing { Crossing }
 import ./filler { Filler }
 import ./promise { Reading }
-import ./remainder { Remainder }
+import ./remainder { Remainder, completes, parts_add_up }
 import ./target { Target }
 
 pub type Refusal = impossible | no_size
@@ -22,8 +23,10 @@ pub Refusal is Shown {
 }
 
 // A plan only exists for a target that can be met, so drawing from one can't fail.
-// Only claims read `alphabet`.
-pub type Plan { target: Target, middle: Middle, alphabet: ProofOnly<Alphabet> }
+pub type Plan { target: Target, middle: Middle }
+  claim @middle.frame().prefix.text() == @target.prefix.bytes
+  claim @middle.frame().suffix.text() == @target.suffix.bytes
+  claim @middle.completes(@target)
 
 // How the characters between the fixed parts are drawn.
 type Middle = filler(Filler) | crossing(Crossing)
@@ -31,6 +34,14 @@ type Middle = filler(Filler) | crossing(Crossing)
 pub fn Plan.new(alphabet: Alphabet, target: Target) -> Plan fails Refusal {
   claim if succeeds {
     result.target() == target and identical(result.drawn_from(), alphabet)
+  }
+
+  claim if succeeds {
+    fixed_parts_of(result)
+      == (
+        row_of(characters_in(target.prefix, alphabet)),
+        row_of(characters_in(target.suffix, alphabet)),
+      )
   }
 
   claim (fails :no_size)
@@ -42,30 +53,82 @@ pub fn Plan.new(alphabet: Alphabet, target: Target) -> Plan fails Refusal {
   remainder = Remainder.of(target, prefix, suffix) else fail :impossible
   frame = Frame.of(alphabet, prefix, suffix) else fail :impossible
   if Crossing.of(frame, remainder) is some(crossing) {
-    return Plan { target, middle: :crossing(crossing), alphabet: proof_only(alphabet) }
+    return Plan { target, middle: :crossing(crossing) }
   }
 
   filler = Filler.of(Course { frame, target: remainder.target }) else fail :impossible
-  Plan { target, middle: :filler(filler), alphabet: proof_only(alphabet) }
+  Plan { target, middle: :filler(filler) }
 }
 
 pub fn Plan.target(self) -> Target { @target }
 
-pub spec fn Plan.drawn_from(self) -> Alphabet { @alphabet }
+pub spec fn Plan.drawn_from(self) -> Alphabet { @middle.frame().alphabet }
+
+// The characters of the prefix and of the suffix.
+pub spec fn fixed_parts_of(plan: Plan) -> (Row, Row) {
+  (plan.middle.frame().prefix, plan.middle.frame().suffix)
+}
 
 pub fn Plan.draw(self, edit rng: Rng) -> Text {
+  claim result.starts_with(@target().prefix) and result.ends_with(@target().suffix)
   claim if @target().bytes is some(bytes) { result.size == bytes }
   claim if @target().code_units is some(code_units) { result.utf16_size() == code_units }
   claim if @target().straddle is some(:code_point(cut)) {
     cut < result.size and not result.is_boundary(cut)
   }
 
-  claim any reading: Reading { reading.is_valid(result, @drawn_from(), @target()) }
-
-  drawn = match @middle {
-    :filler(filler) => filler.draw(edit rng)
-    :crossing(crossing) => crossing.draw(edit rng)
+  claim any reading: Reading {
+    reading.is_valid(result, @drawn_from(), @target())
+      and (reading.prefix, reading.suffix) == fixed_parts_of(self)
   }
 
-  @target.prefix + drawn + @target.suffix
+  match @middle {
+    :filler(filler) => draw_whole(@target, filler, edit rng)
+    :crossing(crossing) => draw_whole(@target, crossing.choose(edit rng), edit rng)
+  }
+}
+
+fn draw_whole(target: Target, filler: Filler, edit rng: Rng) -> Text {
+  spec frame = filler.course.frame
+
+  proved require frame.prefix.text() == target.prefix.bytes,
+    frame.suffix.text() == target.suffix.bytes
+  proved require completes(filler.course.target, target, frame.prefix, frame.suffix)
+  claim result.starts_with(target.prefix) and result.ends_with(target.suffix)
+  claim any reading: Reading {
+    reading.is_valid(result, frame.alphabet, target)
+      and reading.prefix == frame.prefix
+      and reading.suffix == frame.suffix
+  }
+
+  middle = filler.draw(edit rng)
+  text = target.prefix + middle + target.suffix
+  prove every drawn: Row {
+    if drawn.text() == middle.bytes and filler.course.is_met_by(drawn) {
+      Reading { prefix: frame.prefix, drawn, suffix: frame.suffix }.is_valid(
+        text, frame.alphabet, target,
+      )
+    }
+  } by {
+    parts_add_up(filler.course.target, target, frame.prefix, drawn, frame.suffix)
+  }
+
+  text
+}
+
+// The rest is for proofs.
+
+spec fn Middle.frame(self) -> Frame {
+  match self {
+    :filler(filler) => filler.course.frame
+    :crossing(crossing) => crossing.trial.course.frame
+  }
+}
+
+spec fn Middle.completes(self, target: Target) -> Bool {
+  (prefix, suffix) = (@frame().prefix, @frame().suffix)
+  match self {
+    :filler(filler) => completes(filler.course.target, target, prefix, suffix)
+    :crossing(crossing) => crossing.remainder.completes(target, prefix, suffix)
+  }
 }

@@ -1,25 +1,34 @@
 // What a drawn text promises, in the tester's terms. It says nothing of kinds, or of how the text
 // was drawn.
 import ../alphabet/alphabet { Alphabet }
-import ./target { Straddle, Target }
+import ../alphabet/row { Row }
+import ./target { Target }
 
-// A text, as the UTF-8 of each of its characters.
-pub spec data Reading { characters: List<List<u8>> }
+// A text, as the characters of its three parts.
+pub spec data Reading { prefix: Row, drawn: Row, suffix: Row }
 
 pub spec fn Reading.is_valid(self, text: [u8], alphabet: Alphabet, target: Target) -> Bool {
-  @characters.flat_map(character => character) == text
-    and every character in @characters { alphabet.supplies(character) }
-    and every at in 1..@characters.size {
-      not alphabet.forbids(@characters[at - 1], @characters[at])
-    }
-    and (if target.characters is some(count) { @characters.size == count })
-    and (if target.straddle is some(straddle) { @cuts_a_character(straddle) })
+  whole = @prefix.then(@drawn).then(@suffix)
+  whole.text() == text
+    and @prefix.text() == target.prefix.bytes
+    and @suffix.text() == target.suffix.bytes
+    and @prefix.may_be_fixed(alphabet)
+    and @suffix.may_be_fixed(alphabet)
+    and @drawn.fits_between(@prefix, @suffix, alphabet)
+    and has_counts(whole, target)
+    and has_straddle(whole, target)
 }
 
-spec fn Reading.cuts_a_character(self, straddle: Straddle) -> Bool {
-  :code_point(cut) | :character(cut) = straddle
-  any at, character in @characters {
-    start = @characters[..at].sum(earlier => earlier.size)
-    start < cut < start + character.size
+pub spec fn has_counts(row: Row, target: Target) -> Bool {
+  (if target.bytes is some(bytes) { row.text().size == bytes })
+    and (if target.code_units is some(units) { utf16_of_utf8(row.text()).size == units })
+    and (if target.characters is some(count) { row.characters.size == count })
+}
+
+pub spec fn has_straddle(row: Row, target: Target) -> Bool {
+  match target.straddle {
+    none => true
+    some(:character(cut)) => row.cuts_a_character(cut)
+    some(:code_point(cut)) => row.cuts_a_character(cut) and row.cuts_a_code_point(cut)
   }
 }

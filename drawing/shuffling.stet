@@ -10,6 +10,7 @@ internal fn shuffle(course: Course, start: Position, edit kinds: List<Int>, edit
   claim course.code_units_in(kinds) == course.code_units_in(old kinds)
   claim kinds.size == old kinds.size
   claim if course.may_draw(start, old kinds) { course.may_draw(start, kinds) }
+  claim if course.may_finish(start, old kinds) { course.may_finish(start, kinds) }
 
   for at in reverse 0..kinds.size {
     other = rng.below(at + 1)
