@@ -219,5 +219,6 @@ pub proof fn roles_speak_for_characters(
   require alphabet.gives_roles(left, a), alphabet.gives_roles(right, b), a.can_precede(b)
   claim not alphabet.forbids(left, right)
 
+  // The alphabet's pairs cover its rules.
   rules.roles_keep_apart(left, right, a, b, alphabet.pairs, alphabet.mergers, alphabet.forbidden)
 }

@@ -140,10 +140,13 @@ proof fn roles_suit_start(
   prove every character: Text {
     if kind.includes(character) { may_start(character, prefix, alphabet) }
   } by {
+    // The roles of the outside speak for the rules on this end.
     rules.roles_keep_from_ends(
       character, kind.roles, outside, alphabet.pairs, alphabet.mergers, alphabet.forbidden,
     )
+
     if prefix.characters.last() is some(left) {
+      // Those of the fixed neighbor speak for the join.
       roles_speak_for_characters(alphabet, left, before, character, kind.roles)
     }
   }
@@ -158,10 +161,13 @@ proof fn roles_suit_end(kind: Kind, outside: Roles, after: Roles, suffix: Row, a
   prove every character: Text {
     if kind.includes(character) { may_end(character, suffix, alphabet) }
   } by {
+    // The roles of the outside speak for the rules on this end.
     rules.roles_keep_from_ends(
       character, kind.roles, outside, alphabet.pairs, alphabet.mergers, alphabet.forbidden,
     )
+
     if suffix.characters.first() is some(right) {
+      // Those of the fixed neighbor speak for the join.
       roles_speak_for_characters(alphabet, character, kind.roles, right, after)
     }
   }

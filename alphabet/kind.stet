@@ -60,8 +60,6 @@ pub fn Kind.split(self, chars: [Char]) -> List<Kind> {
     invariant named.is_part_of(self) and others.is_part_of(self)
 
     for run in member.run.runs(starts) {
-      invariant named.is_part_of(self) and others.is_part_of(self)
-
       weight = member.weight * F64(character_count(run)) / F64(character_count(member.run))
       edit part = if begins_with_any(run.first(), chars) { named } else { others }
 

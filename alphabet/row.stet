@@ -73,12 +73,7 @@ pub proof fn character_is_in_text(row: Row, at: Int) {
   claim 0 <= start and start + character.size <= row.text().size
   claim row.text()[start..start + character.size] == character
 
-  (before, after) =
-    (Row { characters: row.characters[..at] }, Row { characters: row.characters[at + 1..] })
-  size_of_text(before)
-  prove row.characters == before.characters + [character] + after.characters
-  flat_map_join(before.characters + [character], after.characters, each => each)
-  prove row.text() == before.text() + character + after.text()
+  size_of_text(Row { characters: row.characters[..at] })
 }
 
 pub proof fn joining_keeps_cuts(left: Row, right: Row, cut: Int) {
@@ -90,14 +85,8 @@ pub proof fn joining_keeps_cuts(left: Row, right: Row, cut: Int) {
   }
 
   size_of_text(left)
-  prove every at in 0..left.characters.size { both.start_of(at) == left.start_of(at) } by {
-    prove both.characters[..at] == left.characters[..at]
-  }
 
   prove every at in 0..right.characters.size {
     both.start_of(left.characters.size + at) == left.text().size + right.start_of(at)
-  } by {
-    prove both.characters[..left.characters.size + at] == left.characters + right.characters[..at]
-    sum_join(left.characters, right.characters[..at], earlier => earlier.size)
   }
 }

@@ -56,8 +56,6 @@ fn cuts_in(characters: [Str], straddle: Straddle) -> List<Int> {
 
     proof row.character_is_in_text(row_of(characters), at)
     for lead in 1..character.size {
-      invariant every cut in cuts { is_cut(row_of(characters), straddle, cut) }
-
       if straddle is :character(_) or not character.is_boundary(lead) { cuts.push(start + lead) }
     }
 
@@ -115,6 +113,5 @@ internal proof fn parts_add_up(part: Target, whole: Target, prefix: Row, drawn: 
   row.joining_keeps_cuts(prefix, drawn, cut)
   row.joining_keeps_cuts(prefix.then(drawn), suffix, cut)
   utf16_join(prefix.text(), drawn.text())
-  utf8_join(prefix.text(), drawn.text())
   utf16_join(prefix.text() + drawn.text(), suffix.text())
 }
