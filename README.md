@@ -24,7 +24,7 @@ The same seed gives the same text. demo/main.stet uses the package to catch a bu
 
 | Call | What it does |
 |-|-|
-| `Alphabet.new(sources, forbidden, may_merge)` | Says what to draw from. Only `sources` is required. It fails with `InvalidAlphabet` for a backward range, an empty cluster, or a rule that names a cluster that no source supplies. |
+| `Alphabet.new(sources, forbidden, may_merge)` | Says what to draw from. Only `sources` is required. It fails with `InvalidAlphabet` for a backward range, an empty cluster, or a rule that names a backward range or a cluster that no source supplies. |
 | `exacttext.draw(alphabet, target, edit rng)` | Draws one text. It fails with `:impossible` if no text can meet the target, and with `:no_size` if the target has no count. |
 | `Plan.new(alphabet, target)` | Works out once which mixtures meet a target. It fails as `draw` does, and takes no generator. |
 | `plan.draw(edit rng)` | Draws one text from a plan, and can't fail. |
@@ -33,49 +33,79 @@ The same seed gives the same text. demo/main.stet uses the package to catch a bu
 
 **A target** has one or more of `bytes`, `code_units` and `characters`. With `straddle: :code_point(n)`, cutting the text after n bytes cuts a code point in two. With `straddle: :character(n)`, the cut may also fall between two code points of a cluster.
 
-**A rule** is `:never_touch(a, b)`, or `:never_before(a, b)` for one order only. A range in a rule matches the code point that does the touching, even at the end of a cluster. A cluster matches that whole character.
+**A rule** is `:never_touch(a, b)`, or `:never_before(a, b)` for one order only. `:never_first(a)` and `:never_last(a)` bar a character from one end of what's drawn, and it keeps its weight elsewhere. A range in a rule matches the code point that does the touching, or is at that end, even in a cluster. A cluster matches that whole character.
 
 **Neighbors that would merge** are kept apart without a rule: a letter and an accent, CR and LF, two halves of a flag, and so on. So if each of your clusters is one grapheme, `characters` is Unicode's count of graphemes. To get accented letters, supply them as clusters. Or pass `may_merge: true`, and every code point from a range counts as a character, whatever it touches.
 
-**A cluster of several graphemes**, such as "ch" or "...", is never spelled by accident, unless neighbors may merge. To ensure that, a character that starts it is never followed by its next code point. So with "." and "..." supplied, ".." isn't drawn, and a target that only ".." meets is impossible.
+**A cluster may be several graphemes**, such as "ch" or "...". Unless neighbors may merge, the text reads back, from the left and longest first, as it was made. To ensure that, a character that starts such a cluster is never followed by its next code point. So with "." and "..." supplied, ".." isn't drawn, and a target that only ".." meets is impossible.
 
 **Weights come second to the target.** Characters are drawn by weight among those that let the text finish on target, and are then shuffled. The shuffle only swaps two characters if the rules allow it. So if two scripts may not touch, the one that a target forces stays bunched at the end.
+
+## How a text begins and ends
+A target may have a `prefix` and a `suffix`. Each is any text, and needn't come from the alphabet. The result is the prefix, then the drawn characters, if there's room for any, and then the suffix.
+
+```stet
+dot = exacttext.Characters.cluster(".")
+alphabet = Alphabet.new(
+  [(:range('a', 'z'), 1), (dot, 1), (:cluster("é"), 1)],
+  forbidden: [:never_first(dot), :never_last(dot), :never_touch(dot, dot)],
+)
+
+// The part before the @ has 40 characters in 64 bytes, and no dot at either end.
+target = Target { bytes: 76, characters: 52, suffix: "@example.com" }
+var rng = random.new(1)
+address = exacttext.draw(alphabet, target, edit rng)
+```
+
+- **Every count is of the whole text,** and a target still needs one. A fixed part is counted from its left. The longest run of its whole graphemes that spells a cluster of weight above 0 is one character, and otherwise one grapheme is.
+- **A boundary is counted from the whole text's first byte.** The character across it may be a fixed one, even if the target has no count of bytes.
+- **Your rules on neighbors cover the whole text:** each join, the prefix meeting the suffix, and the inside of a fixed part. **So a fixed part that breaks a rule makes the target impossible,** as the prefix "../" would with the alphabet above.
+- **`never_first` and `never_last` apply to the drawn characters only.** A lone one is both first and last, and if nothing is drawn they're met.
+- **Unless neighbors may merge, nothing merges across a join, and no cluster is spelled across one.** With `&amp;` supplied, `p` never follows the prefix `&am`. That guard doesn't apply inside a fixed part, so supplying "..." doesn't rule out the prefix "../".
 
 ## How fast it is
 With four scripts, 25 emoji clusters, three counts and a straddle, a plan takes about 10 ms, whether it's for 60 characters or a million. Drawing 60 takes 0.1 ms, and a million 0.2 s. Making an alphabet takes about 1 µs for each code point, so a second for all of Unicode.
 
-Plans are slow if there are several counts, and many sizes of character in which *every* character is restricted by a rule, each size differently. The time then grows exponentially. Forbidding each of 10 clusters to touch itself takes 1 or 2 s, 13 take half a minute, and 25 are out of reach. Five rules between scripts and emoji can take 8 s. Even without rules, large clusters of many sizes are slow: 50 letters with up to 100 accents each take 6 to 12 s.
+Fixed parts take about 0.1 µs for each character to plan for, and more with many rules or clusters. If the suffix could be across the boundary and there's no count of bytes, a plan takes a few times as long and a draw twice as long. With 50,000 places for the boundary, such a plan took up to 0.2 s.
+
+A plan never gives up, however long it takes. Plans are slow if there are several counts, and many sizes of character in which *every* character is restricted by a rule, each size differently. The time then grows exponentially. Forbidding each of 10 clusters to touch itself takes 1 or 2 s, 13 take half a minute, and 25 are out of reach. Five rules between scripts and emoji can take 8 s. Even without rules, large clusters of many sizes are slow: 50 letters with up to 100 accents each take 6 to 12 s.
 
 Rules also slow a draw that has a straddle and is mostly emoji clusters. It can then take 0.5 s for 60 characters, and 15 s for 100,000.
 
 ## What's proved
 These hold for every call of `exacttext.draw` or `plan.draw` that returns a text.
-- The text has exactly the bytes and code units that its target asks for. It's valid UTF-8, as every Stet `Text` is.
+- The text begins with the prefix and ends with the suffix, and the two don't overlap.
+- It has exactly the bytes and code units that its target asks for. It's valid UTF-8, as every Stet `Text` is.
 - With `straddle: :code_point(n)`, byte n falls inside a code point.
-- The text is a row of your characters, each one whole, and none from a source of weight 0 alone. In that row:
+- The text is a row of the prefix's characters, the drawn ones and the suffix's. The drawn ones are yours, each one whole, and none from a source of weight 0 alone. In that row:
   - There are exactly as many characters as the target asks for.
-  - No two neighbors break one of your rules.
-  - Unless neighbors may merge, no two match a row of the table of mergers in alphabet/merging.stet.
+  - No two neighbors break one of your rules, whether they're drawn or fixed.
+  - The first drawn character isn't one that's never first, and the last isn't one that's never last.
+  - Unless neighbors may merge, no two match a row of the table of mergers in alphabet/merging.stet, if they're drawn or meet at a join.
   - With either kind of straddle, the boundary falls inside a character.
 
 When `draw` refuses a target, the generator is left as it was. It fails with `:no_size` just when the target has no count.
 
-drawing/promise.stet states what holds of the row. The proofs stop in three places:
+drawing/promise.stet and alphabet/row.stet state what holds of the row. The proofs stop in four places:
 - They don't say that a draw returns. A package that called every target impossible would meet them.
 - They say that the text can be read as such a row, and not that Unicode or a reader would split it there.
+- They take a fixed part's characters to be those that `characters_in` finds. Those are proved to spell the part, but where it splits them is only tested.
 - They take the unicode package's answers as given, and assume that asking it about a character returns, as it does unless memory runs out.
 
 ## What's checked as it runs
-The proofs rely on two checks, each of which would panic if the package had a bug.
-- As an alphabet is made, each range and cluster is checked to have the size that it's filed under.
-- As each place is added to the row, its class is checked against its neighbor's. That the classes match your rules, and stay apart when the row is shuffled and joined, is proved.
+The proofs rely on three checks, each of which would panic if the package had a bug.
+- As an alphabet is made, or split up for a prefix, each range and cluster is checked to have the size that it's filed under.
+- As each place is added to the row, its class is checked against its neighbor's, or against what may come first. That the classes match your rules, and stay apart when the row is shuffled and joined, is proved.
+- When the drawn part, or its side of a boundary, is finished, the class at that end is checked against what may stand there.
 
 ## What's only tested
 - A target is refused as impossible only if no text can meet it, and a draw from a plan always finishes.
 - The table of mergers matches Unicode, so that `characters` is the count of graphemes if each cluster is one. A script tries every code point beside a sample of each class.
-- A cluster of several graphemes is never spelled by accident, so the text reads back as the characters that were drawn.
-- Characters follow their weights. For short texts, each mixture's share of the draws is compared with its exact chance.
+- A fixed part is counted from its left, longest first.
+- Unless neighbors may merge, the text reads back, from the left and longest first, as it was made. That includes the guard on spelling at each join.
+- Characters follow their weights, even those that are barred from an end, and even if the boundary is in the suffix. For short texts, each mixture's share of the draws is compared with its exact chance.
 - Where no rule is in the way, the characters that a target forces are spread through the text, or through one side of a straddle.
+- A seed gives the text that it gave before there were fixed parts.
 - `Alphabet.new` refuses the mistakes that are listed above, and nothing else.
 
-The tests compare the package with a model that lists every short text. They also ask for the sizes of long texts that are known to exist, and draw 16 MB from all of Unicode.
+The tests compare the package with a model that lists every short text, with and without fixed parts. They also ask for the sizes of long texts that are known to exist, draw 16 MB from all of Unicode, and draw a million characters with fixed parts of 100 KB.
