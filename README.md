@@ -66,7 +66,7 @@ address = exacttext.draw(alphabet, target, edit rng)
 ## How fast it is
 With four scripts, 25 emoji clusters, three counts and a straddle, a plan takes about 10 ms, whether it's for 60 characters or a million. Drawing 60 takes 0.1 ms, and a million 0.2 s. Making an alphabet takes about 1 µs for each code point, so a second for all of Unicode.
 
-Fixed parts take about 0.1 µs for each character to plan for, and more with many rules or clusters. If the suffix could be across the boundary and there's no count of bytes, a plan takes a few times as long and a draw twice as long. With 50,000 places for the boundary, such a plan took up to 0.2 s.
+Fixed parts take about 0.1 µs for each character to plan for, and more with many rules or clusters. If the suffix could be across the boundary and there's no count of bytes, a plan takes a few times as long and a draw up to twice as long. With 50,000 places for the boundary, such a plan took up to 0.2 s.
 
 A plan never gives up, however long it takes. Plans are slow if there are several counts, and many sizes of character in which *every* character is restricted by a rule, each size differently. The time then grows exponentially. Forbidding each of 10 clusters to touch itself takes 1 or 2 s, 13 take half a minute, and 25 are out of reach. Five rules between scripts and emoji can take 8 s. Even without rules, large clusters of many sizes are slow: 50 letters with up to 100 accents each take 6 to 12 s.
 

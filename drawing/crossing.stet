@@ -45,7 +45,7 @@ internal fn Crossing.choose(self, edit rng: Rng) -> Filler {
   claim result.course.target == @remainder.target
     or any size in @remainder.sizes { result.course.target == @remainder.sized(size) }
 
-  trial_size = @trial.draw(edit rng).size
+  trial_size = @trial.draw_size(edit rng)
   is_past = @remainder.target.straddle is some(straddle) and straddle.boundary() < trial_size
   if is_past and @across is some(across) { return across }
 

@@ -60,6 +60,11 @@ internal fn Filler.draw(self, edit rng: Rng) -> Text {
   text
 }
 
+// The bytes that a draw would have, without the cost of writing it.
+internal fn Filler.draw_size(self, edit rng: Rng) -> Int {
+  @draw_kinds(edit rng).sum(kind => @course.frame.kinds[kind].size.bytes)
+}
+
 fn Filler.draw_kinds(self, edit rng: Rng) -> List<Int> {
   claim @course.spends(result, @course.target.budget(), Amount {})
   claim every at in 1..result.size { @course.may_touch(result[at - 1], result[at]) }

@@ -47,6 +47,12 @@ test "characters follow their weights when the boundary is in a long suffix" {
   for text in draws(letters(9, 1), target, 10) { expect 145 < text.count("я") < 255 }
 }
 
+test "a text that has to be short is drawn, though its weights would make it gigabytes" {
+  alphabet = Alphabet.new([(:cluster("a"), 1), (:cluster("b".repeat(20_000)), 99)], may_merge: true)
+  target = Target { characters: 200_001, suffix: "é", straddle: :code_point(200_001) }
+  expect draws(alphabet, target, 1) == ["a".repeat(200_000) + "é"]
+}
+
 test "the largest targets are decided" {
   n = 1 << 55
   target = Target { characters: n + 1, suffix: "é" }
