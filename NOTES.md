@@ -1,8 +1,8 @@
 # Notes
 
 ## Open questions
-- **May a drawn "." come before the suffix ".txt" if "..." is supplied?** Here it may not, though it spells no cluster. The ticket lifts the guard on spelling only inside a fixed part, so it holds at the suffix's join as it does between drawn characters.
-- **With no count of bytes, how often is the character across the boundary one of the suffix's?** The ticket only says that it may be, and a fixed character has no weight. Here the weights of the drawn characters decide, as the rule on trial texts below says. So a place in the suffix that only an unlikely mixture reaches is seldom chosen.
+- **What if I ask for a list of more texts than there are?** The ticket doesn't say, and no list could keep its promises. Here the call fails with `TooFewTexts`, which says how many there are, and leaves the generator alone. It isn't `:impossible`, since rule 7 keeps that for a target that no text meets.
+- **How closely must a list follow the weights, once texts repeat?** The ticket only fixes a list that has no repeat. Here a repeat is dropped, and the weights decide among the texts that are left. So a list that takes most of the likely texts has more rare characters than their weights give.
 
 ## Rules that always hold
 1. My text begins with my prefix and ends with my suffix, and the two never overlap.
@@ -13,6 +13,8 @@
 6. If I choose a byte boundary, cutting the whole text there cuts a character in two.
 7. I'm told that my targets are impossible when no text can meet them, and only then.
 8. A refusal leaves my random generator as it was.
+9. A list has exactly as many texts as I asked for, and no two have the same bytes.
+10. Each text in a list keeps every promise that a single text does.
 
 ## Other rules
 - A plan never gives up, however long it takes.
@@ -25,7 +27,7 @@
 - Rules on neighbors can make a character fit at one place though it didn't at an earlier one. It gets its weight there too. But one that has failed to fit 16 times is left out until near the end of the drawn part, or of its side of the boundary, unless it's the only way on. The end is near when the character would leave at most 64 to go in every measure.
 - If a drawn character is across the boundary, the text before it is drawn first and each side is shuffled by itself, so the characters that a target forces tend to come after the boundary.
 - A drawn character across the boundary is picked by its weight, once for each place inside it where the boundary could fall. So at equal weights, an emoji of four bytes is three times as likely there as a letter of two.
-- If the target has no count of bytes and the suffix could be across the boundary, a trial text is first drawn without the straddle. If its drawn part runs past the boundary, a drawn character goes across it, where one can. Otherwise the suffix does, after a drawn part whose size is as near to the trial's as it can be.
+- If the target has no count of bytes and the suffix could be across the boundary, a trial text is first drawn without the straddle. If its drawn part runs past the boundary, a drawn character goes across it, where one can. Otherwise the suffix does, after a drawn part whose size is as near to the trial's as it can be. So a place in the suffix that only an unlikely mixture reaches is seldom chosen.
 - A weight of 0 leaves a source out, even if a target needs it. A rule may still name it. Where sources overlap, their weights add up.
 - A range gives every code point in it but the surrogates, including controls, noncharacters and unassigned ones.
 - Nothing can straddle byte 0, a join, the end of the text or any byte past it, so such a target is impossible. That holds for a join even if neighbors may merge.
@@ -33,3 +35,8 @@
 - Never first and never last apply to the first and last drawn character, and not to a fixed one. A lone drawn character is both, and if nothing is drawn they're met. Elsewhere such a character keeps its weight.
 - Unless neighbors may merge, the text reads back, from the left and longest first, as it was made. A cluster's letters may still appear if they begin inside another character: with "xc", "h" and "ch" supplied, "xch" can be drawn, and is two characters.
 - To that end, if a drawn character, or the prefix's last characters, spell the start of a cluster of several graphemes, the cluster's next code point never follows. With "&amp;" supplied, "&" never comes before "a", and with "." and "..." supplied, ".." is impossible. This guard doesn't apply inside a fixed part.
+- The guard on spelling holds where the suffix joins. With "." and "..." supplied, a drawn "." never comes before the suffix ".txt", though it would spell no cluster.
+- If that many draws in a row from a plan would have no repeat, a list is just those texts, and the generator ends up as it would have.
+- A target that a single draw refuses is refused for a list in the same way, even for a list of none.
+- A list is given whenever there are enough texts, however unlikely the weights make some of them. Two rows of characters with the same bytes are one text.
+- Once a list has dropped more than four repeats for each text that it has, the rest are drawn by weight from the texts that are left. Those aren't shuffled, so the characters that a target forces tend to come last in them, or farthest from the boundary.
