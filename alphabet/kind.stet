@@ -12,14 +12,16 @@ pub type Kind {
   pub readonly seams: List<Int>,
   pub readonly roles: Roles,
   pub readonly weight: F64 = 0.0,
-  members: List<Member> = [],
+  pub readonly members: List<Member> = [],
 }
   claim every member in @members { not member.run.is_empty() }
   claim every member in @members { all_have_size(member.run, @size) }
   claim every member in @members { all_have_seams(member.run, @seams) }
 
 // `weight_before` is the total weight of the earlier members.
-data Member { run: Characters, weight: F64, weight_before: F64 }
+pub data Member { run: Characters, weight: F64, weight_before: F64 }
+
+pub fn Member.weight_of_each(self) -> F64 { @weight / F64(character_count(@run)) }
 
 pub spec fn Kind.includes(self, character: [u8]) -> Bool {
   any member in @members { member.run.includes(character) }
