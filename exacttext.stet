@@ -13,6 +13,7 @@ import ./alphabet/characters
 import ./alphabet/fixed { characters_in }
 import ./alphabet/row { row_of }
 import ./alphabet/rules
+import ./drawing/distinct
 import ./drawing/plan
 import ./drawing/promise { Reading }
 import ./drawing/target as targets
@@ -38,6 +39,9 @@ pub type Straddle = targets.Straddle
 // For many texts of one size, call `Plan.new(alphabet, target)` once, and then `draw(edit rng)`.
 pub type Plan = plan.Plan
 pub type Refusal = plan.Refusal
+
+// Says that a list can't be as long as was asked, since only `available` texts meet its target.
+pub type TooFewTexts = distinct.TooFewTexts
 
 // Draws one text that meets the target, or fails with `:impossible` if there is none.
 pub fn draw(alphabet: Alphabet, target: Target, edit rng: Rng) -> Text fails Refusal {
@@ -66,4 +70,11 @@ pub fn draw(alphabet: Alphabet, target: Target, edit rng: Rng) -> Text fails Ref
     == (target.bytes is none and target.code_units is none and target.characters is none)
 
   Plan.new(alphabet, target).draw(edit rng)
+}
+
+// Draws `count` texts that meet the target, and no two of them have the same bytes. It refuses a
+// target as `draw` does, and fails with `TooFewTexts` if there aren't that many.
+pub fn draw_distinct(alphabet: Alphabet, target: Target, count: Size, edit rng: Rng) -> List<Text>
+    fails Refusal | TooFewTexts {
+  distinct.draw(Plan.new(alphabet, target), count, edit rng)
 }

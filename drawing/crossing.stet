@@ -24,6 +24,10 @@ internal type Crossing {
       and across.course.target == @remainder.target
   }
 
+// The drawn part meets the remainder's own target, or has one of its sizes. No text comes from two
+// ways, since each gives it a different count of bytes.
+internal type Way = plain | sized(Size)
+
 // Returns none if the drawn part can have none of the remainder's sizes.
 internal fn Crossing.of(frame: Frame, remainder: Remainder) -> Crossing? {
   claim if result is some(crossing) {
@@ -52,6 +56,19 @@ internal fn Crossing.choose(self, edit rng: Rng) -> Filler {
   nearest_first = @remainder.sizes.sorted_by(size => (size - trial_size).abs())
   size = nearest_first.first_where(each => @reach.can_meet(@remainder.sized(each)))
     else panic("one of a crossing's sizes can be met")
+  @filler(:sized(size))
+}
+
+// Every way that has a text.
+internal fn Crossing.ways(self) -> List<Way> {
+  sizes = @remainder.sizes.filter(size => @reach.can_meet(@remainder.sized(size)))
+  var ways = sizes.map(size => Way.sized(size))
+  if @across is not none { ways.push(:plain) }
+  ways
+}
+
+internal fn Crossing.filler(self, way: Way) -> Filler {
+  :sized(size) = way else return @across else panic("a plain way has a filler")
   course = Course { frame: @trial.course.frame, target: @remainder.sized(size) }
   Filler { course, reach: @reach }
 }

@@ -5,7 +5,7 @@ import ../alphabet/fixed { characters_in }
 import ../alphabet/frame { Frame }
 import ../alphabet/row { Row, row_of }
 import ./course { Course }
-import ./crossing { Crossing }
+import ./crossing { Crossing, Way }
 import ./filler { Filler }
 import ./promise { Reading }
 import ./remainder { Remainder, completes, parts_add_up }
@@ -85,6 +85,21 @@ pub fn Plan.draw(self, edit rng: Rng) -> Text {
   match @middle {
     :filler(filler) => draw_whole(@target, filler, edit rng)
     :crossing(crossing) => draw_whole(@target, crossing.choose(edit rng), edit rng)
+  }
+}
+
+// Every way that has a text.
+internal fn Plan.ways(self) -> List<Way> {
+  match @middle {
+    :filler(_) => [:plain]
+    :crossing(crossing) => crossing.ways()
+  }
+}
+
+internal fn Plan.filler(self, way: Way) -> Filler {
+  match @middle {
+    :filler(filler) => filler
+    :crossing(crossing) => crossing.filler(way)
   }
 }
 

@@ -2,6 +2,7 @@
 // ends.
 import exacttext { Alphabet, Characters, Plan, Rule, Straddle, Target }
 import random
+import ./draws { available_for }
 import ./model { Model }
 
 const longest = 3
@@ -112,5 +113,21 @@ test "the texts that are drawn are the model's, and a target is refused if it ha
     }
 
     expect seen == wanted
+  }
+}
+
+test "a list may be as long as the model has texts" (world: World) {
+  expected = world.model()
+  rows = expected.rows(longest)
+  sources = world.dishes.map(dish => (menu[dish], Size(1)))
+  alphabet = Alphabet.new(sources, expected.forbidden, world.may_merge)
+  var rng = random.new(world.seed)
+  for _ in 0..8 {
+    target = some_target(expected, edit rng)
+    valid =
+      rows.filter_map(row => expected.framed(row, target)).filter(row => model.meets(row, target))
+    wanted = Set.of(valid.map(row => row.join("")))
+    if wanted.is_empty() { continue }
+    expect available_for(alphabet, target, wanted.size + 1) == wanted.size
   }
 }

@@ -1,6 +1,7 @@
 // Compares the package with the model, on alphabets and targets that are small enough to list.
 import exacttext { Alphabet, Characters, Plan, Rule, Straddle, Target }
 import random
+import ./draws { available_for }
 import ./model { Model }
 
 const longest = 4
@@ -80,6 +81,20 @@ test "a draw gives one of the model's texts, or is refused if it has none" (worl
     } else {
       expect texts.has(exacttext.draw(alphabet, target, edit rng))
     }
+  }
+}
+
+test "a list may be as long as the model has texts" (world: World) {
+  expected = world.model()
+  rows = expected.rows(longest)
+  sources = world.dishes.map(dish => (menu[dish], Size(1)))
+  alphabet = Alphabet.new(sources, expected.forbidden, world.may_merge)
+  var rng = random.new(world.seed)
+  for _ in 0..6 {
+    target = some_target(expected.characters, edit rng)
+    wanted = Set.of(rows.filter(row => model.meets(row, target)).map(row => row.join("")))
+    if wanted.is_empty() { continue }
+    expect available_for(alphabet, target, wanted.size + 1) == wanted.size
   }
 }
 
