@@ -1,0 +1,87 @@
+// Draws sequences of weighted choices without replacement. Each has the chance that it would have
+// if repeats were thrown away, but no time is spent on them.
+//
+// The same earlier choices always have to be followed by the same weights.
+import random { Rng }
+
+// `nodes` is a tree of the sequences so far, with its root first. `steps` is the one being drawn.
+internal type Urn { nodes: List<Node> = [Node { choice: 0 }], steps: List<Step> = [] }
+
+// `left` is the share of this subtree's weight that hasn't been drawn. It's 0 only if none is left.
+data Node { choice: Int, left: F64 = 1.0, first_child: Size? = none, next_sibling: Size? = none }
+
+// `chance` is that of choosing `node` in a full urn, and `others` is what's left of its siblings.
+data Step { node: Size, chance: F64, others: F64 }
+
+// A wide choice is made in rounds of at most this many options.
+const widest = 32
+
+internal fn Urn.is_empty(self) -> Bool { @nodes[0].left == 0.0 }
+
+// Every option counts as possible, even if its weight has been rounded to 0.
+internal fn Urn.choose(edit self, weights: [F64], edit rng: Rng) -> Int {
+  if weights.size == 1 { return 0 }
+
+  parent = @steps.last()?.node else 0
+  total = weights.sum(weight => above_zero(weight))
+  var shares = weights.map(weight => above_zero(weight / total))
+  var child = @nodes[parent].first_child
+  while child is some(at) {
+    node = @nodes[at]
+    shares[node.choice] = part_of(shares[node.choice], node.left)
+    child = node.next_sibling
+  }
+
+  choice = rng.weighted(shares) else panic("the urn isn't empty")
+  shares[choice] = 0.0
+  node = @child_of(parent, choice)
+  @steps.push(Step { node, chance: above_zero(weights[choice] / total), others: shares.sum() })
+  choice
+}
+
+// Chooses a number from 0 to `count - 1`, each with the same weight.
+internal fn Urn.choose_below(edit self, count: Int, edit rng: Rng) -> Int {
+  var start = 0, size = count
+  while size > 1 {
+    width = size.ceil_div(widest)
+    sizes = List.filled_by(size.ceil_div(width), at => min(width, size - at * width))
+    part = @choose(sizes.map(each => F64(each)), edit rng)
+    start += part * width
+    size = sizes[part]
+  }
+
+  start
+}
+
+// Ends the sequence, which won't be drawn again. What's left is added up afresh, since subtracting
+// a likely sequence would lose the unlikely ones to rounding.
+internal fn Urn.finish(edit self) {
+  var left = 0.0
+  while @steps.pop() is some(step) {
+    @nodes[step.node].left = left
+    left = step.others + part_of(step.chance, left)
+  }
+
+  @nodes[0].left = left
+}
+
+// Adds the child if it's new.
+fn Urn.child_of(edit self, parent: Size, choice: Int) -> Size {
+  var child = @nodes[parent].first_child
+  while child is some(at) {
+    if @nodes[at].choice == choice { return at }
+    child = @nodes[at].next_sibling
+  }
+
+  added = @nodes.size
+  @nodes.push(Node { choice, next_sibling: @nodes[parent].first_child })
+  @nodes[parent].first_child = added
+  added
+}
+
+fn part_of(chance: F64, left: F64) -> F64 {
+  if left == 0.0 { 0.0 } else { above_zero(chance * left) }
+}
+
+// A product of many small chances would round to 0, and what's only unlikely would seem impossible.
+internal fn above_zero(chance: F64) -> F64 { max(chance, 1e-300) }
