@@ -43,20 +43,17 @@ internal fn Crossing.of(frame: Frame, remainder: Remainder) -> Crossing? {
   Crossing { remainder, trial, across, reach }
 }
 
-// Decides what goes across the boundary in one text.
-internal fn Crossing.choose(self, edit rng: Rng) -> Filler {
-  claim identical(result.course.frame, @trial.course.frame)
-  claim result.course.target == @remainder.target
-    or any size in @remainder.sizes { result.course.target == @remainder.sized(size) }
-
+// Decides what goes across the boundary in one text. One of `ways` has to be open.
+internal fn Crossing.choose(self, edit rng: Rng, is_open: fn(Way) -> Bool) -> Way {
   trial_size = @trial.draw_size(edit rng)
   is_past = @remainder.target.straddle is some(straddle) and straddle.boundary() < trial_size
-  if is_past and @across is some(across) { return across }
+  if is_past and @across is not none and is_open(:plain) { return :plain }
 
   nearest_first = @remainder.sizes.sorted_by(size => (size - trial_size).abs())
-  size = nearest_first.first_where(each => @reach.can_meet(@remainder.sized(each)))
-    else panic("one of a crossing's sizes can be met")
-  @filler(:sized(size))
+  size = nearest_first.first_where(
+    each => is_open(:sized(each)) and @reach.can_meet(@remainder.sized(each))
+  ) else return :plain
+  :sized(size)
 }
 
 // Every way that has a text.

@@ -1,6 +1,8 @@
 // Draws a list of different texts from a plan.
 import random { Rng }
+import ./crossing { Way }
 import ./plan { Plan }
+import ./stock { Stock }
 import ./tree { Tree }
 
 pub data TooFewTexts { available: Size }
@@ -11,10 +13,14 @@ pub TooFewTexts is Shown {
   }
 }
 
+// A plan may need billions of draws to give an unlikely text, and may never give some. So the rest
+// of a list comes from stock once it has dropped more than this many repeats for each text.
+const patience = 4
+
 pub fn draw(plan: Plan, count: Size, edit rng: Rng) -> List<Text> fails TooFewTexts {
   rng_at_start = rng
   var texts = Set<Text>(), repeats = 0
-  while texts.size < count {
+  while texts.size < count and repeats <= patience * texts.size {
     if texts.add(plan.draw(edit rng)) { continue }
     repeats += 1
 
@@ -27,7 +33,19 @@ pub fn draw(plan: Plan, count: Size, edit rng: Rng) -> List<Text> fails TooFewTe
     }
   }
 
+  fill_from_stock(plan, edit texts, count, edit rng)
   texts.keys()
+}
+
+// There have to be `count` texts. A stock gives each just once, so this takes at most `count`
+// draws.
+fn fill_from_stock(plan: Plan, edit texts: Set<Text>, count: Size, edit rng: Rng) {
+  var stocks = Map<Way, Stock>()
+  while texts.size < count {
+    way = plan.choose(edit rng, each => not (stocks.get(each) is some(stock) and stock.is_empty()))
+    edit stock = stocks.get_or_insert_by(way, () => Stock.of(plan.filler(way)))
+    _ = texts.add(plan.target().prefix + stock.draw(edit rng) + plan.target().suffix)
+  }
 }
 
 // How many texts meet the plan's target, or `limit` if there are more.

@@ -84,7 +84,10 @@ pub fn Plan.draw(self, edit rng: Rng) -> Text {
 
   match @middle {
     :filler(filler) => draw_whole(@target, filler, edit rng)
-    :crossing(crossing) => draw_whole(@target, crossing.choose(edit rng), edit rng)
+    :crossing(crossing) => {
+      way = crossing.choose(edit rng, _ => true)
+      draw_whole(@target, crossing.filler(way), edit rng)
+    }
   }
 }
 
@@ -93,6 +96,14 @@ internal fn Plan.ways(self) -> List<Way> {
   match @middle {
     :filler(_) => [:plain]
     :crossing(crossing) => crossing.ways()
+  }
+}
+
+// One of `ways` has to be open.
+internal fn Plan.choose(self, edit rng: Rng, is_open: fn(Way) -> Bool) -> Way {
+  match @middle {
+    :filler(_) => :plain
+    :crossing(crossing) => crossing.choose(edit rng, is_open)
   }
 }
 

@@ -4,7 +4,7 @@
 //
 // If neighbors may merge, "ab" may be one cluster or two letters, and a long text can be parsed in
 // countless ways. So a path doesn't choose characters. Its node lists every parse so far.
-import ../alphabet/characters { Characters }
+import ../alphabet/characters { Characters, char_at }
 import ./course { Position }
 import ./filler { Filler }
 
@@ -32,11 +32,18 @@ internal data Parse {
 // Some of a source's code points, and at least one.
 internal data Unread { kind: Int, member: Int, start: Int, end: Int }
 
-// Reads any one of `codes`, and so takes parse number `from` of a node to another parse.
-internal data Move { codes: Codes, from: Int, to: Parse }
+// Reads any one of `codes`, and so takes parse number `from` of a node to another parse. That
+// parse takes each of them with this `chance`. `begins` is the kind and member of a new character.
+internal data Move {
+  codes: Codes,
+  from: Int,
+  to: Parse,
+  chance: F64 = 1.0,
+  begins: (Int, Int)? = none,
+}
 
 // Each of `codes` has a subtree of its own, and they're all alike.
-internal data Branch { codes: Codes, next: Node }
+internal data Branch { codes: Codes, moves: List<Move> }
 
 // The code point at the boundary is read first. Where it starts is part of that choice, so this is
 // added to it for each of its bytes that come before the boundary.
@@ -60,6 +67,11 @@ fn codes_of(run: Characters) -> List<Codes> {
 
 internal fn Codes.count(self) -> Int { @last - @first + 1 }
 
+// The code point that a branch's code stands for.
+internal fn code_point_of(code: Int) -> Char { char_at(code % code_space) }
+
+internal fn Branch.next(self) -> Node { Set.of(@moves.map(move => move.to)).keys() }
+
 internal fn Parse.is_finished(self) -> Bool {
   @position.side is :tail and @position.has_finished_side() and @unread is none
 }
@@ -73,7 +85,7 @@ internal fn Tree.count_up_to(self, limit: Size) -> Size {
     for node, paths in paths_to {
       if not node.any(parse => parse.is_finished()) { total -= paths }
       for branch in @branches(node) {
-        deeper.get_or_insert(branch.next, 0) += paths * branch.codes.count()
+        deeper.get_or_insert(branch.next(), 0) += paths * branch.codes.count()
         total += paths * branch.codes.count()
       }
 
@@ -110,7 +122,7 @@ internal fn Tree.branches(self, node: Node) -> List<Branch> {
   for at, here in moves_at {
     if here.is_empty() { continue }
     codes = Codes { first: edges[at], last: edges[at + 1] - 1 }
-    branches.push(Branch { codes, next: Set.of(here.map(move => move.to)).keys() })
+    branches.push(Branch { codes, moves: here })
   }
 
   branches
@@ -121,20 +133,24 @@ fn Tree.moves(self, from: Int, parse: Parse) -> List<Move> {
   if parse.unread is some(unread) { return [@read(from, parse, unread)] }
 
   (course, position) = (@filler.course, parse.position)
-  var moves = List<Move>()
+  var moves = List<Move>(), total = 0.0
   for kind, sources in @sources {
     if not course.can_add(position.side, position.latest, kind) { continue }
     stepped = Parse { ..parse, position: course.step(position, kind) }
     if not @filler.reach.can_finish(stepped.position) { continue }
+    total += course.frame.kinds[kind].weight
     for member, source in sources {
-      moves.push(@read(from, stepped, Unread { kind, member, start: 0, end: source.codes.size }))
+      move = @read(from, stepped, Unread { kind, member, start: 0, end: source.codes.size })
+      moves.push(Move { ..move, chance: source.weight, begins: (kind, member) })
     }
   }
 
+  for edit move in moves { move.chance /= total }
   moves
 }
 
-// Reads the pivot's code point that has the first byte past the boundary.
+// Reads the pivot's code point that has the first byte past the boundary. All of the root's moves
+// are one choice, so their weights serve as their chances.
 fn Tree.opening_moves(self, from: Int, position: Position) -> List<Move> {
   kind = position.pivot else panic("an opening has a pivot")
   lead = @filler.course.target.budget().lead - position.budget.lead
@@ -148,7 +164,7 @@ fn Tree.opening_moves(self, from: Int, position: Position) -> List<Move> {
     unread = Unread { kind, member, start: 0, end: at + 1 }
     move = @read(from, Parse { position, past_boundary }, unread)
     codes = Codes { first: move.codes.first + shift, last: move.codes.last + shift }
-    moves.push(Move { ..move, codes })
+    moves.push(Move { ..move, codes, chance: source.weight, begins: (kind, member) })
   }
 
   moves

@@ -5,7 +5,7 @@
 import random { Rng }
 
 // `nodes` is a tree of the sequences so far, with its root first. `steps` is the one being drawn.
-internal type Urn { nodes: List<Node> = [Node { choice: 0 }], steps: List<Step> = [] }
+internal type Urn { nodes: List<Node>, steps: List<Step> }
 
 // `left` is the share of this subtree's weight that hasn't been drawn. It's 0 only if none is left.
 data Node { choice: Int, left: F64 = 1.0, first_child: Size? = none, next_sibling: Size? = none }
@@ -15,6 +15,8 @@ data Step { node: Size, chance: F64, others: F64 }
 
 // A wide choice is made in rounds of at most this many options.
 const widest = 32
+
+internal fn Urn.new() -> Urn { Urn { nodes: [Node { choice: 0 }], steps: [] } }
 
 internal fn Urn.is_empty(self) -> Bool { @nodes[0].left == 0.0 }
 

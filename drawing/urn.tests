@@ -1,6 +1,6 @@
 // Empties an urn of the rows of `length` choices, in the order drawn.
 fn all_rows(weights: [F64], length: Size, seed: Int) -> List<List<Int>> {
-  var urn = Urn {}, rng = random.new(seed), rows = List<List<Int>>()
+  var urn = Urn.new(), rng = random.new(seed), rows = List<List<Int>>()
   while not urn.is_empty() {
     rows.push(List.filled_by(length, _ => urn.choose(weights, edit rng)))
     urn.finish()
@@ -29,7 +29,7 @@ test "a sequence has the chance that it would have if repeats were thrown away" 
 
 test "a wide choice gives each number once" {
   count = each(1, 2, 32, 33, 1025, 5000)
-  var urn = Urn {}, rng = random.new(1), numbers = List<Int>()
+  var urn = Urn.new(), rng = random.new(1), numbers = List<Int>()
   while not urn.is_empty() {
     numbers.push(urn.choose_below(count, edit rng))
     urn.finish()

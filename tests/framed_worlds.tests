@@ -2,7 +2,7 @@
 // ends.
 import exacttext { Alphabet, Characters, Plan, Rule, Straddle, Target }
 import random
-import ./draws { available_for }
+import ./draws { available_for, list }
 import ./model { Model }
 
 const longest = 3
@@ -116,10 +116,11 @@ test "the texts that are drawn are the model's, and a target is refused if it ha
   }
 }
 
-test "a list may be as long as the model has texts" (world: World) {
+test "a list may be as long as the model has texts" (world: World, is_lopsided: Bool) {
   expected = world.model()
   rows = expected.rows(longest)
-  sources = world.dishes.map(dish => (menu[dish], Size(1)))
+  sources =
+    world.dishes.map(dish => (menu[dish], Size(if is_lopsided { 1 << (4 * dish) } else { 1 })))
   alphabet = Alphabet.new(sources, expected.forbidden, world.may_merge)
   var rng = random.new(world.seed)
   for _ in 0..8 {
@@ -129,5 +130,6 @@ test "a list may be as long as the model has texts" (world: World) {
     wanted = Set.of(valid.map(row => row.join("")))
     if wanted.is_empty() { continue }
     expect available_for(alphabet, target, wanted.size + 1) == wanted.size
+    expect Set.of(list(alphabet, target, wanted.size, world.seed)) == wanted
   }
 }

@@ -1,7 +1,7 @@
 // Compares the package with the model, on alphabets and targets that are small enough to list.
 import exacttext { Alphabet, Characters, Plan, Rule, Straddle, Target }
 import random
-import ./draws { available_for }
+import ./draws { available_for, list }
 import ./model { Model }
 
 const longest = 4
@@ -84,10 +84,11 @@ test "a draw gives one of the model's texts, or is refused if it has none" (worl
   }
 }
 
-test "a list may be as long as the model has texts" (world: World) {
+test "a list may be as long as the model has texts" (world: World, is_lopsided: Bool) {
   expected = world.model()
   rows = expected.rows(longest)
-  sources = world.dishes.map(dish => (menu[dish], Size(1)))
+  sources =
+    world.dishes.map(dish => (menu[dish], Size(if is_lopsided { 1 << (4 * dish) } else { 1 })))
   alphabet = Alphabet.new(sources, expected.forbidden, world.may_merge)
   var rng = random.new(world.seed)
   for _ in 0..6 {
@@ -95,6 +96,7 @@ test "a list may be as long as the model has texts" (world: World) {
     wanted = Set.of(rows.filter(row => model.meets(row, target)).map(row => row.join("")))
     if wanted.is_empty() { continue }
     expect available_for(alphabet, target, wanted.size + 1) == wanted.size
+    expect Set.of(list(alphabet, target, wanted.size, world.seed)) == wanted
   }
 }
 

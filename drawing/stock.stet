@@ -1,0 +1,112 @@
+// Draws each text of a course once, by weight, until there are none left.
+import random { Rng }
+import ./course { Side }
+import ./filler { Filler }
+import ./tree { Branch, Node, Parse, Tree, code_point_of }
+import ./urn { Urn, above_zero }
+
+// `branches` keeps the tree's answers, which have `move_count` moves in all.
+internal type Stock {
+  tree: Tree,
+  urn: Urn,
+  branches: Map<Node, List<Branch>> = Map(),
+  move_count: Int = 0,
+}
+
+// A long text seldom meets a node twice, so the answers are forgotten when they outgrow this.
+const most_moves = 200_000
+
+// How likely one of a node's parses is beside the others, and the latest of its picks.
+data Guess { odds: F64, latest: Int? }
+
+// One character of a parse. `code` is the first of its code points that was read.
+data Pick { side: Side, kind: Int, member: Int, code: Int, earlier: Int? }
+
+internal fn Stock.of(take filler: Filler) -> Stock {
+  Stock { tree: Tree.of(filler), urn: Urn.new() }
+}
+
+internal fn Stock.is_empty(self) -> Bool { @urn.is_empty() }
+
+internal fn Stock.draw(edit self, edit rng: Rng) -> Text {
+  picks = @walk(edit rng)
+  @urn.finish()
+  kinds = @tree.filler.course.frame.kinds
+  picks
+    .map(pick => match kinds[pick.kind].members[pick.member].run {
+      :range(_, _) => "{code_point_of(pick.code)}"
+      :cluster(text) => text
+    })
+    .join("")
+}
+
+// Goes from the root to a text that hasn't been drawn, and returns one parse of it.
+fn Stock.walk(edit self, edit rng: Rng) -> List<Pick> {
+  var node = @tree.root(), picks = List<Pick>()
+  var guesses = node.map(_ => Guess { odds: 1.0, latest: none })
+  loop {
+    @learn(node)
+    branches = @branches.get(node) else panic("the node has just been learned")
+    var weights = branches.map(branch => F64(branch.codes.count()) * odds_of(branch, guesses))
+    finished = node.find_where(parse => parse.is_finished())
+    if finished is some(at) { weights.push(guesses[at].odds) }
+
+    choice = @urn.choose(weights, edit rng)
+    if finished is some(at) and choice == branches.size { return row_of(picks, guesses[at].latest) }
+
+    branch = branches[choice]
+    code = branch.codes.first + @urn.choose_below(branch.codes.count(), edit rng)
+    (node, guesses) = follow(node, guesses, branch, code, edit picks)
+  }
+}
+
+fn Stock.learn(edit self, node: Node) {
+  if @branches.has(node) { return }
+  if @move_count > most_moves {
+    @branches.clear()
+    @move_count = 0
+  }
+
+  branches = @tree.branches(node)
+  @move_count += branches.sum(branch => branch.moves.size)
+  @branches[node] = branches
+}
+
+fn odds_of(branch: Branch, guesses: [Guess]) -> F64 {
+  above_zero(branch.moves.sum(move => guesses[move.from].odds * move.chance))
+}
+
+// The next node, and a guess for each of its parses. Where parses meet, the first one's picks stay.
+fn follow(
+  node: Node,
+  guesses: [Guess],
+  branch: Branch,
+  code: Int,
+  edit picks: List<Pick>,
+) -> (Node, List<Guess>) {
+  total = odds_of(branch, guesses)
+  var next = Map<Parse, Guess>()
+  for move in branch.moves {
+    var latest = guesses[move.from].latest
+    if move.begins is some((kind, member)) {
+      picks.push(Pick { side: node[move.from].position.side, kind, member, code, earlier: latest })
+      latest = picks.size - 1
+    }
+
+    next.get_or_insert(move.to, Guess { odds: 0.0, latest }).odds += guesses[move.from].odds
+      * move.chance / total
+  }
+
+  (next.keys(), next.values())
+}
+
+// The picks that lead to `last`, in the text's order.
+fn row_of(picks: [Pick], last: Int?) -> List<Pick> {
+  var head = List<Pick>(), tail = List<Pick>(), latest = last
+  while latest is some(at) {
+    if picks[at].side is :head { head.push(picks[at]) } else { tail.push(picks[at]) }
+    latest = picks[at].earlier
+  }
+
+  head + tail.reversed()
+}

@@ -1,0 +1,73 @@
+// Lists that need texts which a plan seldom or never draws.
+import exacttext { Alphabet, Characters, Target }
+import ./draws { available_for, list }
+
+const heavy: Size = 1_000_000_000_000_000
+
+fn weighted(sources: [(Text, Size)], may_merge: Bool = false) -> Alphabet {
+  Alphabet.new(sources.map(((text, weight)) => (Characters.cluster(text), weight)), [], may_merge)
+}
+
+test "a list gets a text that's too unlikely for a plan ever to draw" {
+  alphabet = weighted([("a", 1 << 56), ("b", 1)])
+  expect list(alphabet, Target { characters: 1 }, 2) == ["a", "b"]
+  _ = list(alphabet, Target { characters: 12 }, 4096)
+}
+
+test "a list has no more rare characters than it needs, and they fall anywhere" {
+  alphabet = weighted([("a", heavy), ("b", 1)])
+  texts = list(alphabet, Target { characters: 20 }, 1 + 20 + 190)
+  expect texts.map(text => text.count("b")) == [0] + List.filled(20, 1) + List.filled(190, 2)
+
+  places = List.filled_by(200, seed => list(alphabet, Target { characters: 5 }, 2, seed)[1])
+  expect Set.of(places).size == 5
+}
+
+test "a seed gives the same rare texts again" {
+  alphabet = Alphabet.new([(:cluster(" "), heavy), (:range('a', 'z'), 1)])
+  target = Target { characters: 8 }
+  expect list(alphabet, target, 100, 7) == list(alphabet, target, 100, 7)
+  expect list(alphabet, target, 100, 7) != list(alphabet, target, 100, 8)
+}
+
+test "rare characters keep their weights among themselves" {
+  alphabet = Alphabet.new([
+    (:cluster(" "), heavy),
+    (:range('a', 'z'), 1),
+    (:range('a', 'a'), 1),
+    (:range('а', 'я'), 2),
+    (:cluster("a\u{301}"), 4),
+  ])
+
+  seconds = List.filled_by(4000, seed => list(alphabet, Target { characters: 1 }, 2, seed)[1])
+  expect 440 <= seconds.count(text => text == "a") <= 600
+  expect 900 <= seconds.count(text => text.size == 2) <= 1100
+  expect 1880 <= seconds.count(text => text == "a\u{301}") <= 2120
+}
+
+test "a rare letter stays rare, though a common cluster begins with it" {
+  alphabet = weighted([("e\u{301}", heavy), ("e", 1), ("x", 1_000_000)])
+  expect list(alphabet, Target { characters: 6 }, 7)
+    .all(text => text.count("e") == text.count("\u{301}"))
+}
+
+test "a rare character may be across the boundary" {
+  alphabet = weighted([("a", heavy), ("中", heavy), ("😀", 1), ("é", 1), ("👍🏽", 1)])
+  target = Target { characters: 1, straddle: each(:code_point(1), :character(1)) }
+  expect Set.of(list(alphabet, target, 4)) == Set.of(["中", "😀", "é", "👍🏽"])
+}
+
+test "a list gets the texts of every place in the suffix, and those with a drawn character across" {
+  alphabet = weighted([("a", heavy), ("é", 1), ("中", 1), ("😀", 1)])
+  target = Target { characters: 3, straddle: :code_point(3), suffix: "中中" }
+  expect list(alphabet, target, 3).sorted() == ["a中中", "é中中", "😀中中"]
+  expect available_for(alphabet, target, 4) == 3
+}
+
+test "a text with countless parses is in a list just once" {
+  target = Target { bytes: 200 }
+  expect available_for(weighted([("a", 1), ("aa", 1)], may_merge: true), target, 2) == 1
+
+  alphabet = weighted([("a", heavy), ("aa", heavy), ("b", 1)], may_merge: true)
+  expect list(alphabet, target, 201).all(text => text.size == 200 and text.count("b") <= 1)
+}
