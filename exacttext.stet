@@ -76,5 +76,39 @@ pub fn draw(alphabet: Alphabet, target: Target, edit rng: Rng) -> Text fails Ref
 // target as `draw` does, and fails with `TooFewTexts` if there aren't that many.
 pub fn draw_distinct(alphabet: Alphabet, target: Target, count: Size, edit rng: Rng) -> List<Text>
     fails Refusal | TooFewTexts {
+  claim if succeeds { result.size == count }
+  claim if succeeds {
+    every j in 0..result.size {
+      every i in 0..j { result[i].bytes != result[j].bytes }
+    }
+  }
+
+  // Each text has all that `draw` claims of one.
+  claim if succeeds {
+    every text in result {
+      text.starts_with(target.prefix)
+        and text.ends_with(target.suffix)
+        and (if target.bytes is some(bytes) { text.size == bytes })
+        and (if target.code_units is some(code_units) { text.utf16_size() == code_units })
+        and (if target.straddle is some(:code_point(cut)) {
+          cut < text.size and not text.is_boundary(cut)
+        })
+    }
+  }
+
+  claim if succeeds {
+    every text in result {
+      any reading: Reading {
+        reading.is_valid(text, alphabet, target)
+          and reading.prefix == row_of(characters_in(target.prefix, alphabet))
+          and reading.suffix == row_of(characters_in(target.suffix, alphabet))
+      }
+    }
+  }
+
+  claim if fails { identical(rng, old rng) }
+  claim (fails :no_size)
+    == (target.bytes is none and target.code_units is none and target.characters is none)
+
   distinct.draw(Plan.new(alphabet, target), count, edit rng)
 }

@@ -50,6 +50,13 @@ pub fn Kind.add(edit self, take run: Characters, weight: F64) {
   @weight += weight
 }
 
+// Whether one of the kind's members has this character.
+pub fn Kind.has_at(self, member: Int, character: Str) -> Bool {
+  claim if result { @includes(character) }
+
+  @members[member].run.has(character)
+}
+
 pub fn Kind.can_precede(self, next: Kind) -> Bool { @roles.can_precede(next.roles) }
 
 // Parts the characters that begin with one of `chars` from the rest. Each keeps its weight.

@@ -45,6 +45,8 @@ internal fn Crossing.of(frame: Frame, remainder: Remainder) -> Crossing? {
 
 // Decides what goes across the boundary in one text. One of `ways` has to be open.
 internal fn Crossing.choose(self, edit rng: Rng, is_open: fn(Way) -> Bool) -> Way {
+  claim if result is :sized(size) { @remainder.sizes.has(size) }
+
   trial_size = @trial.draw_size(edit rng)
   is_past = @remainder.target.straddle is some(straddle) and straddle.boundary() < trial_size
   if is_past and @across is not none and is_open(:plain) { return :plain }
@@ -65,6 +67,12 @@ internal fn Crossing.ways(self) -> List<Way> {
 }
 
 internal fn Crossing.filler(self, way: Way) -> Filler {
+  claim identical(result.course.frame, @trial.course.frame)
+  claim result.course.target == match way {
+    :plain => @remainder.target
+    :sized(size) => @remainder.sized(size)
+  }
+
   :sized(size) = way else return @across else panic("a plain way has a filler")
   course = Course { frame: @trial.course.frame, target: @remainder.sized(size) }
   Filler { course, reach: @reach }

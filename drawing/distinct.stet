@@ -18,9 +18,24 @@ pub TooFewTexts is Shown {
 const patience = 4
 
 pub fn draw(plan: Plan, count: Size, edit rng: Rng) -> List<Text> fails TooFewTexts {
+  claim if succeeds { result.size == count }
+  claim if succeeds {
+    every j in 0..result.size {
+      every i in 0..j { result[i] != result[j] }
+    }
+  }
+
+  claim if succeeds {
+    every text in result { plan.is_met_by(text) }
+  }
+
+  claim if fails { identical(rng, old rng) }
+
   rng_at_start = rng
   var texts = Set<Text>(), repeats = 0
   while texts.size < count and repeats <= patience * texts.size {
+    invariant texts.size <= count and every text in texts { plan.is_met_by(text) }
+
     if texts.add(plan.draw(edit rng)) { continue }
     repeats += 1
 
@@ -40,11 +55,18 @@ pub fn draw(plan: Plan, count: Size, edit rng: Rng) -> List<Text> fails TooFewTe
 // There have to be `count` texts. A stock gives each just once, so this takes at most `count`
 // draws.
 fn fill_from_stock(plan: Plan, edit texts: Set<Text>, count: Size, edit rng: Rng) {
+  proved require texts.size <= count, every text in texts { plan.is_met_by(text) }
+  claim texts.size == count and every text in texts { plan.is_met_by(text) }
+
   var stocks = Map<Way, Stock>()
   while texts.size < count {
+    invariant texts.size <= count and every text in texts { plan.is_met_by(text) }
+    invariant every _, stock in stocks { plan.is_completed_by(stock.tree.filler.course) }
+
     way = plan.choose(edit rng, each => not (stocks.get(each) is some(stock) and stock.is_empty()))
     edit stock = stocks.get_or_insert_by(way, () => Stock.of(plan.filler(way)))
-    _ = texts.add(plan.target().prefix + stock.draw(edit rng) + plan.target().suffix)
+    middle = stock.draw(edit rng)
+    _ = texts.add(plan.whole_text(stock.tree.filler.course, middle))
   }
 }
 

@@ -83,10 +83,11 @@ pub fn Plan.draw(self, edit rng: Rng) -> Text {
   }
 
   match @middle {
-    :filler(filler) => draw_whole(@target, filler, edit rng)
+    :filler(filler) => @whole_text(filler.course, filler.draw(edit rng))
     :crossing(crossing) => {
       way = crossing.choose(edit rng, _ => true)
-      draw_whole(@target, crossing.filler(way), edit rng)
+      filler = crossing.filler(way)
+      @whole_text(filler.course, filler.draw(edit rng))
     }
   }
 }
@@ -101,6 +102,8 @@ internal fn Plan.ways(self) -> List<Way> {
 
 // One of `ways` has to be open.
 internal fn Plan.choose(self, edit rng: Rng, is_open: fn(Way) -> Bool) -> Way {
+  claim @offers(result)
+
   match @middle {
     :filler(_) => :plain
     :crossing(crossing) => crossing.choose(edit rng, is_open)
@@ -108,41 +111,62 @@ internal fn Plan.choose(self, edit rng: Rng, is_open: fn(Way) -> Bool) -> Way {
 }
 
 internal fn Plan.filler(self, way: Way) -> Filler {
+  claim if @offers(way) { @is_completed_by(result.course) }
+
   match @middle {
     :filler(filler) => filler
     :crossing(crossing) => crossing.filler(way)
   }
 }
 
-fn draw_whole(target: Target, filler: Filler, edit rng: Rng) -> Text {
-  spec frame = filler.course.frame
+// Puts the fixed parts around a drawn one.
+internal fn Plan.whole_text(self, course: Course, middle: Str) -> Text {
+  spec frame = course.frame
 
-  proved require frame.prefix.text() == target.prefix.bytes,
-    frame.suffix.text() == target.suffix.bytes
-  proved require completes(filler.course.target, target, frame.prefix, frame.suffix)
-  claim result.starts_with(target.prefix) and result.ends_with(target.suffix)
-  claim any reading: Reading {
-    reading.is_valid(result, frame.alphabet, target)
-      and reading.prefix == frame.prefix
-      and reading.suffix == frame.suffix
-  }
+  proved require @is_completed_by(course)
+  proved require any row: Row { row.text() == middle.bytes and course.is_met_by(row) }
+  claim @is_met_by(result)
 
-  middle = filler.draw(edit rng)
+  target = @target
   text = target.prefix + middle + target.suffix
   prove every drawn: Row {
-    if drawn.text() == middle.bytes and filler.course.is_met_by(drawn) {
+    if drawn.text() == middle.bytes and course.is_met_by(drawn) {
       Reading { prefix: frame.prefix, drawn, suffix: frame.suffix }.is_valid(
         text, frame.alphabet, target,
       )
     }
   } by {
-    parts_add_up(filler.course.target, target, frame.prefix, drawn, frame.suffix)
+    parts_add_up(course.target, target, frame.prefix, drawn, frame.suffix)
   }
 
   text
 }
 
 // The rest is for proofs.
+
+// All that `draw` claims of a text.
+pub spec fn Plan.is_met_by(self, text: Str) -> Bool {
+  text.starts_with(@target.prefix)
+    and text.ends_with(@target.suffix)
+    and (if @target.bytes is some(bytes) { text.size == bytes })
+    and (if @target.code_units is some(code_units) { text.utf16_size() == code_units })
+    and (if @target.straddle is some(:code_point(cut)) {
+      cut < text.size and not text.is_boundary(cut)
+    })
+    and any reading: Reading {
+      reading.is_valid(text, @drawn_from(), @target)
+        and (reading.prefix, reading.suffix) == fixed_parts_of(self)
+    }
+}
+
+internal spec fn Plan.offers(self, way: Way) -> Bool {
+  if @middle is :crossing(crossing) and way is :sized(size) { crossing.remainder.sizes.has(size) }
+}
+
+internal spec fn Plan.is_completed_by(self, course: Course) -> Bool {
+  identical(course.frame, @middle.frame())
+    and completes(course.target, @target, course.frame.prefix, course.frame.suffix)
+}
 
 spec fn Middle.frame(self) -> Frame {
   match self {

@@ -46,7 +46,7 @@ internal fn Remainder.sized(self, size: Size) -> Target {
 }
 
 // The offsets in a fixed part at which this kind of straddle could have its boundary.
-fn cuts_in(characters: [Str], straddle: Straddle) -> List<Int> {
+internal fn cuts_in(characters: [Str], straddle: Straddle) -> List<Int> {
   claim every cut in result { is_cut(row_of(characters), straddle, cut) }
 
   var cuts = List<Int>(), start = 0

@@ -1,5 +1,7 @@
 // Draws each text of a course once, by weight, until there are none left.
 import random { Rng }
+import ../alphabet/row { Row }
+import ./checking { Proposed, checked_text }
 import ./course { Side }
 import ./filler { Filler }
 import ./tree { Branch, Node, Parse, Tree, code_point_of }
@@ -7,7 +9,7 @@ import ./urn { Urn, above_zero }
 
 // `branches` keeps the tree's answers, which have `move_count` moves in all.
 internal type Stock {
-  tree: Tree,
+  internal readonly tree: Tree,
   urn: Urn,
   branches: Map<Node, List<Branch>> = Map(),
   move_count: Int = 0,
@@ -29,15 +31,24 @@ internal fn Stock.of(take filler: Filler) -> Stock {
 internal fn Stock.is_empty(self) -> Bool { @urn.is_empty() }
 
 internal fn Stock.draw(edit self, edit rng: Rng) -> Text {
+  claim identical(@tree, old @tree)
+  claim any row: Row {
+    row.text() == result.bytes and @tree.filler.course.is_met_by(row)
+  }
+
   picks = @walk(edit rng)
   @urn.finish()
-  kinds = @tree.filler.course.frame.kinds
-  picks
-    .map(pick => match kinds[pick.kind].members[pick.member].run {
+  course = @tree.filler.course
+  row = picks.map(pick => {
+    character = match course.frame.kinds[pick.kind].members[pick.member].run {
       :range(_, _) => "{code_point_of(pick.code)}"
       :cluster(text) => text
-    })
-    .join("")
+    }
+
+    Proposed { character, kind: pick.kind, member: pick.member }
+  })
+
+  checked_text(course, row) else panic("a stock's text meets its course")
 }
 
 // Goes from the root to a text that hasn't been drawn, and returns one parse of it.
