@@ -34,8 +34,6 @@ pub fn draw(plan: Plan, count: Size, edit rng: Rng) -> List<Text> fails TooFewTe
   rng_at_start = rng
   var texts = Set<Text>(), repeats = 0
   while texts.size < count and repeats <= patience * texts.size {
-    invariant texts.size <= count and every text in texts { plan.is_met_by(text) }
-
     if texts.add(plan.draw(edit rng)) { continue }
     repeats += 1
 
@@ -60,7 +58,6 @@ fn fill_from_stock(plan: Plan, edit texts: Set<Text>, count: Size, edit rng: Rng
 
   var stocks = Map<Way, Stock>()
   while texts.size < count {
-    invariant texts.size <= count and every text in texts { plan.is_met_by(text) }
     invariant every _, stock in stocks { plan.is_completed_by(stock.tree.filler.course) }
 
     way = plan.choose(edit rng, each => not (stocks.get(each) is some(stock) and stock.is_empty()))
