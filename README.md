@@ -26,6 +26,7 @@ The same seed gives the same text. demo/main.stet uses the package to catch a bu
 |-|-|
 | `Alphabet.new(sources, forbidden, may_merge)` | Says what to draw from. Only `sources` is required. It fails with `InvalidAlphabet` for a backward range, an empty cluster, or a rule that names a backward range or a cluster that no source supplies. |
 | `exacttext.draw(alphabet, target, edit rng)` | Draws one text. It fails with `:impossible` if no text can meet the target, and with `:no_size` if the target has no count. |
+| `exacttext.draw_distinct(alphabet, target, count, edit rng)` | Draws a list of `count` different texts. It fails as `draw` does, and with `TooFewTexts` if there aren't that many. |
 | `Plan.new(alphabet, target)` | Works out once which mixtures meet a target. It fails as `draw` does, and takes no generator. |
 | `plan.draw(edit rng)` | Draws one text from a plan, and can't fail. |
 
@@ -63,17 +64,34 @@ address = exacttext.draw(alphabet, target, edit rng)
 - **`never_first` and `never_last` apply to the drawn characters only.** A lone one is both first and last, and if nothing is drawn they're met.
 - **Unless neighbors may merge, nothing merges across a join, and no cluster is spelled across one.** With `&amp;` supplied, `p` never follows the prefix `&am`. That guard doesn't apply inside a fixed part, so supplying "..." doesn't rule out the prefix "../".
 
+## A list of different texts
+Short texts repeat, so use `draw_distinct` to fill a column that has to be unique.
+
+```stet
+letters = Alphabet.new([(:range('a', 'z'), 1)])
+target = Target { characters: 16, suffix: "@example.com" }
+var rng = random.new(1)
+addresses = exacttext.draw_distinct(letters, target, 1000, edit rng)
+```
+
+- **Two texts are the same only if their bytes are,** so "a" and "A" are different.
+- **The list is in the order drawn,** and the same seed gives the same list. If that many draws from a plan would have no repeat, the list is just those texts, and the generator ends up as it would have.
+- **A repeat is dropped.** So a list that takes most of the likely texts has more rare characters than their weights give. It may have every text that there is, however unlikely some are.
+- **If there aren't enough texts,** it fails with `TooFewTexts { available }`, which says how many there are. Above, that's 456,976. A target that `draw` refuses is refused in the same way, even for a list of none.
+
 ## How fast it is
 With four scripts, 25 emoji clusters, three counts and a straddle, a plan takes about 10 ms, whether it's for 60 characters or a million. Drawing 60 takes 0.1 ms, and a million 0.2 s. Making an alphabet takes about 1 µs for each code point, so a second for all of Unicode.
 
 Fixed parts take about 0.1 µs for each character to plan for, and more with many rules or clusters. If the suffix could be across the boundary and there's no count of bytes, a plan takes a few times as long and a draw up to twice as long. With 50,000 places for the boundary, such a plan took up to 0.2 s.
+
+A list of 100,000 texts of 20 characters takes 0.2 s, and 5 million take 9 s. Finding that there are too few texts usually takes under a second, since they're counted and not listed. A list is slower if most draws are repeats. All 456,976 texts of four letters take 4 s, and all of Unicode's 1.1 million code points take 80 s. If one letter outweighs the rest by a trillion to one, 100,000 texts of 20 characters take 0.6 s, and of 255 characters 4 s and 370 MB.
 
 A plan never gives up, however long it takes. Plans are slow if there are several counts, and many sizes of character in which *every* character is restricted by a rule, each size differently. The time then grows exponentially. Forbidding each of 10 clusters to touch itself takes 1 or 2 s, 13 take half a minute, and 25 are out of reach. Five rules between scripts and emoji can take 8 s. Even without rules, large clusters of many sizes are slow: 50 letters with up to 100 accents each take 6 to 12 s.
 
 Rules also slow a draw that has a straddle and is mostly emoji clusters. It can then take 0.5 s for 60 characters, and 15 s for 100,000.
 
 ## What's proved
-These hold for every call of `exacttext.draw` or `plan.draw` that returns a text.
+These hold for every call of `exacttext.draw` or `plan.draw` that returns a text, and for each text in a list from `draw_distinct`.
 - The text begins with the prefix and ends with the suffix, and the two don't overlap.
 - It has exactly the bytes and code units that its target asks for. It's valid UTF-8, as every Stet `Text` is.
 - With `straddle: :code_point(n)`, byte n falls inside a code point.
@@ -84,22 +102,27 @@ These hold for every call of `exacttext.draw` or `plan.draw` that returns a text
   - Unless neighbors may merge, no two match a row of the table of mergers in alphabet/merging.stet, if they're drawn or meet at a join.
   - With either kind of straddle, the boundary falls inside a character.
 
-When `draw` refuses a target, the generator is left as it was. It fails with `:no_size` just when the target has no count.
+A list has exactly as many texts as were asked for, and no two have the same bytes.
+
+When `draw` or `draw_distinct` refuses, the generator is left as it was. Each fails with `:no_size` just when the target has no count.
 
 drawing/promise.stet and alphabet/row.stet state what holds of the row. The proofs stop in four places:
-- They don't say that a draw returns. A package that called every target impossible would meet them.
+- They don't say that a draw returns. A package that called every target impossible, or every list too long, would meet them.
 - They say that the text can be read as such a row, and not that Unicode or a reader would split it there.
 - They take a fixed part's characters to be those that `characters_in` finds. Those are proved to spell the part, but where it splits them is only tested.
 - They take the unicode package's answers as given, and assume that asking it about a character returns, as it does unless memory runs out.
 
 ## What's checked as it runs
-The proofs rely on three checks, each of which would panic if the package had a bug.
+The proofs rely on four checks, each of which would panic if the package had a bug.
 - As an alphabet is made, or split up for a prefix, each range and cluster is checked to have the size that it's filed under.
 - As each place is added to the row, its class is checked against its neighbor's, or against what may come first. That the classes match your rules, and stay apart when the row is shuffled and joined, is proved.
 - When the drawn part, or its side of a boundary, is finished, the class at that end is checked against what may stand there.
+- Once a list has mostly repeats, the rest of it is drawn another way, from the texts that are left. Each of those is checked against the whole target, the alphabet and the rules.
 
 ## What's only tested
 - A target is refused as impossible only if no text can meet it, and a draw from a plan always finishes.
+- A list is refused as impossible just when a single draw is, and for too few texts just when there are too few. `available` is exact, and any other list is finished.
+- A list with no repeat is what a plan draws, and a seed gives the same list again. Where there are repeats, the weights decide among the texts that are left.
 - The table of mergers matches Unicode, so that `characters` is the count of graphemes if each cluster is one. A script tries every code point beside a sample of each class.
 - A fixed part is counted from its left, longest first.
 - Unless neighbors may merge, the text reads back, from the left and longest first, as it was made. That includes the guard on spelling at each join.
@@ -108,4 +131,4 @@ The proofs rely on three checks, each of which would panic if the package had a 
 - A seed gives the text that it gave before there were fixed parts.
 - `Alphabet.new` refuses the mistakes that are listed above, and nothing else.
 
-The tests compare the package with a model that lists every short text, with and without fixed parts. They also ask for the sizes of long texts that are known to exist, draw 16 MB from all of Unicode, and draw a million characters with fixed parts of 100 KB.
+The tests compare the package with a model that lists every short text, with and without fixed parts, and ask for a list of them all and of one more. They also ask for the sizes of long texts that are known to exist, draw 16 MB from all of Unicode, and draw a million characters with fixed parts of 100 KB.
