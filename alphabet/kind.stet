@@ -54,7 +54,7 @@ pub fn Kind.add(edit self, take run: Characters, weight: F64) {
 pub fn Kind.has_at(self, member: Int, character: Str) -> Bool {
   claim if result { @includes(character) }
 
-  @members[member].run.has(character)
+  @members.get(member) is some(named) and named.run.has(character)
 }
 
 pub fn Kind.can_precede(self, next: Kind) -> Bool { @roles.can_precede(next.roles) }

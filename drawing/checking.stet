@@ -16,11 +16,7 @@ internal fn checked_text(course: Course, proposed: [Proposed]) -> Text? {
   (frame, target) = (course.frame, course.target)
   kinds = proposed.map(each => each.kind)
   characters: List<Str> = proposed.map(each => each.character[..])
-  if not proposed.all(each => frame.kinds[each.kind].has_at(each.member, each.character)) {
-    return none
-  }
-
-  if not fits(frame, kinds) { return none }
+  if not proposed.all(each => each.is_in(frame)) or not fits(frame, kinds) { return none }
   proof kinds_speak_for_row(frame, kinds, row_of(characters))
 
   text = joined(characters)
@@ -33,6 +29,10 @@ internal fn checked_text(course: Course, proposed: [Proposed]) -> Text? {
   }
 
   text
+}
+
+fn Proposed.is_in(self, frame: Frame) -> Bool {
+  frame.kinds.get(@kind) is some(kind) and kind.has_at(@member, @character)
 }
 
 fn fits(frame: Frame, kinds: [Int]) -> Bool {

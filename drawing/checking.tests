@@ -37,5 +37,5 @@ test "a row is checked against every count and the straddle" {
 
 test "a row is checked against the alphabet and its rules" {
   expect checked("中éa", Target { characters: 3 }) == "中éa"
-  expect checked(each("中éb", "éaa", "aé中", "a中a"), Target { characters: 3 }) is none
+  expect checked(each("中éb", "中é😀", "éaa", "aé中", "a中a"), Target { characters: 3 }) is none
 }
