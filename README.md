@@ -91,39 +91,42 @@ A plan never gives up, however long it takes. Plans are slow if there are severa
 Rules also slow a draw that has a straddle and is mostly emoji clusters. It can then take 0.5 s for 60 characters, and 15 s for 100,000.
 
 ## What's proved
-These hold for every call of `exacttext.draw` or `plan.draw` that returns a text, and for each text in a list from `draw_distinct`.
+These hold for every text that `exacttext.draw` or `plan.draw` returns, and for each text in a list from `draw_distinct`. Those marked † rest in part on a check that's made as the package runs, which the next section describes. In a list that's mostly repeats, so do the sources and the count of characters.
 - The text begins with the prefix and ends with the suffix, and the two don't overlap.
-- It has exactly the bytes and code units that its target asks for. It's valid UTF-8, as every Stet `Text` is.
-- With `straddle: :code_point(n)`, byte n falls inside a code point.
-- The text is a row of the prefix's characters, the drawn ones and the suffix's. The drawn ones are yours, each one whole, and none from a source of weight 0 alone. In that row:
-  - There are exactly as many characters as the target asks for.
-  - No two neighbors break one of your rules, whether they're drawn or fixed.
-  - The first drawn character isn't one that's never first, and the last isn't one that's never last.
-  - Unless neighbors may merge, no two match a row of the table of mergers in alphabet/merging.stet, if they're drawn or meet at a join.
-  - With either kind of straddle, the boundary falls inside a character.
+- It has exactly the bytes and code units that its target asks for. †
+- It's valid UTF-8, as every Stet `Text` is.
+- With `straddle: :code_point(n)`, cutting it after n bytes cuts a code point in two. †
+- It can be split into characters so that all of these hold:
+  - Each drawn character is a code point or a whole cluster from one of your sources of weight above 0.
+  - There are exactly as many characters as the target asks for, counting the prefix's and the suffix's.
+  - No two neighbors break one of your rules, whether they're drawn or fixed. †
+  - The drawn part doesn't begin or end with a character that you've barred there. †
+  - Unless neighbors may merge, no drawn character merges with a neighbor, and the prefix doesn't merge with the suffix, going by the package's own table of what merges. †
+  - With either kind of straddle, the boundary falls inside a character. †
 
 A list has exactly as many texts as were asked for, and no two have the same bytes.
 
 When `draw` or `draw_distinct` refuses, the generator is left as it was. Each fails with `:no_size` just when the target has no count.
 
-drawing/promise.stet and alphabet/row.stet state what holds of the row. The proofs stop in four places:
-- They don't say that a draw returns. A package that called every target impossible, or every list too long, would meet them.
-- They say that the text can be read as such a row, and not that Unicode or a reader would split it there.
-- They take a fixed part's characters to be those that `characters_in` finds. Those are proved to spell the part, but where it splits them is only tested.
-- They take the unicode package's answers as given, and assume that asking it about a character returns, as it does unless memory runs out.
+The proofs stop in four places:
+- **They don't say that you get a text.** A package that called every target impossible, or every list too long, would meet them. So would one that panicked or never finished.
+- **They don't say that Unicode or a reader would split the text into the same characters.** So the count of *visible* characters is only tested, as is the table of what merges.
+- **They don't say where a prefix or suffix is split.** That's only tested, and it decides how many characters the part counts for, which neighbors inside it your rules see, and where a `:character` straddle may fall in it.
+- **They trust the unicode package.** They take its answers as given, and assume that asking it about a character returns, as it does unless memory runs out.
+
+The claims are in exacttext.stet, drawing/promise.stet and alphabet/row.stet, and the table is in alphabet/merging.stet.
 
 ## What's checked as it runs
-The proofs rely on four checks, each of which would panic if the package had a bug.
-- As an alphabet is made, or split up for a prefix, each range and cluster is checked to have the size that it's filed under.
-- As each place is added to the row, its class is checked against its neighbor's, or against what may come first. That the classes match your rules, and stay apart when the row is shuffled and joined, is proved.
-- When the drawn part, or its side of a boundary, is finished, the class at that end is checked against what may stand there.
-- Once a list has mostly repeats, the rest of it is drawn another way, from the texts that are left. Each of those is checked against the whole target, the alphabet and the rules.
+If the package had a bug in one of these, you'd get a panic and not a wrong text.
+- **Sizes.** The package groups your ranges and clusters by size, and checks each one's size as it does so. That those sizes add up to the target, and put a character across the boundary, is proved.
+- **Neighbors and ends.** Every draw checks that each character may touch the one next to it, and that the first and last may stand there. That these checks match your rules, and that shuffling doesn't undo them, is proved.
+- **The rest of a list that's mostly repeats.** Those texts are drawn another way, from the ones that are left. For them the counts, the straddle, the sources and the rules are all checked, one text at a time.
 
 ## What's only tested
 - A target is refused as impossible only if no text can meet it, and a draw from a plan always finishes.
 - A list is refused as impossible just when a single draw is, and for too few texts just when there are too few. `available` is exact, and any other list is finished.
 - A list with no repeat is what a plan draws, and a seed gives the same list again. Where there are repeats, the weights decide among the texts that are left.
-- The table of mergers matches Unicode, so that `characters` is the count of graphemes if each cluster is one. A script tries every code point beside a sample of each class.
+- The table of what merges matches Unicode, so that `characters` is the count of graphemes if each cluster is one. A script tries every code point beside a sample of each class.
 - A fixed part is counted from its left, longest first.
 - Unless neighbors may merge, the text reads back, from the left and longest first, as it was made. That includes the guard on spelling at each join.
 - Characters follow their weights, even those that are barred from an end, and even if the boundary is in the suffix. For short texts, each mixture's share of the draws is compared with its exact chance.
