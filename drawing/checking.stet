@@ -47,5 +47,12 @@ fn fits(frame: Frame, kinds: [Int]) -> Bool {
 fn joined(characters: [Str]) -> Text {
   claim result.bytes == row_of(characters).text()
 
-  characters.join("")
+  var text = ""
+  for at, character in characters {
+    invariant text.bytes == row_of(characters[..at]).text()
+
+    text.add(character)
+  }
+
+  text
 }

@@ -5,6 +5,7 @@ import ../alphabet/row { Row }
 import ../solver/amount { Amount }
 import ./course { Course, Position }
 import ./odds { Odds, pick }
+import ./promise { has_counts, has_straddle }
 import ./reach { Reach }
 import ./shuffling { shuffle }
 
@@ -55,8 +56,13 @@ internal fn Filler.draw(self, edit rng: Rng) -> Text {
     spec characters += [text.bytes[start..]]
   }
 
-  proof kinds_speak_for_row(@course.frame, kinds, Row { characters })
-  prove @course.is_met_by(Row { characters })
+  // Without these steps the search is long, and a caller's release may not finish it.
+  spec row = Row { characters }
+  proof kinds_speak_for_row(@course.frame, kinds, row)
+  proof cut_kind_cuts_row(@course, kinds, row)
+  prove row.text() == text.bytes and has_counts(row, @course.target)
+  prove has_straddle(row, @course.target)
+  prove @course.is_met_by(row)
   text
 }
 
@@ -154,4 +160,20 @@ fn Filler.next_kind(self, position: Position, edit rng: Rng) -> Int {
     @course.can_add(position.side, position.latest, kind)
       and @reach.can_finish(@course.step(position, kind))
   }) else panic("a draw always has a way to finish")
+}
+
+// The rest is for proofs.
+
+proof fn cut_kind_cuts_row(course: Course, kinds: [Int], row: Row) {
+  require row.characters.size == kinds.size
+  require every at in 0..=kinds.size { row.start_of(at) == course.bytes_in(kinds[..at]) }
+  claim if course.target.straddle is some(straddle) {
+    every at in 0..kinds.size {
+      if course.straddles(kinds, at) { row.cuts_a_character(straddle.boundary()) }
+    }
+  }
+
+  prove every at in 0..kinds.size {
+    row.start_of(at + 1) == row.start_of(at) + row.characters[at].size
+  }
 }

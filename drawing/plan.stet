@@ -139,6 +139,14 @@ internal fn Plan.whole_text(self, course: Course, middle: Str) -> Text {
     parts_add_up(course.target, target, frame.prefix, drawn, frame.suffix)
   }
 
+  // Without these steps the search is long, and a caller's release may not finish it.
+  prove text.starts_with(target.prefix) and text.ends_with(target.suffix)
+  prove every reading: Reading {
+    if reading.is_valid(text, frame.alphabet, target) { has_sizes(text, target) }
+  } by {
+    reading_gives_sizes(reading, text, frame.alphabet, target)
+  }
+
   text
 }
 
@@ -148,15 +156,24 @@ internal fn Plan.whole_text(self, course: Course, middle: Str) -> Text {
 pub spec fn Plan.is_met_by(self, text: Str) -> Bool {
   text.starts_with(@target.prefix)
     and text.ends_with(@target.suffix)
-    and (if @target.bytes is some(bytes) { text.size == bytes })
-    and (if @target.code_units is some(code_units) { text.utf16_size() == code_units })
-    and (if @target.straddle is some(:code_point(cut)) {
-      cut < text.size and not text.is_boundary(cut)
-    })
+    and has_sizes(text, @target)
     and any reading: Reading {
       reading.is_valid(text, @drawn_from(), @target)
         and (reading.prefix, reading.suffix) == fixed_parts_of(self)
     }
+}
+
+spec fn has_sizes(text: Str, target: Target) -> Bool {
+  (if target.bytes is some(bytes) { text.size == bytes })
+    and (if target.code_units is some(code_units) { text.utf16_size() == code_units })
+    and (if target.straddle is some(:code_point(cut)) {
+      cut < text.size and not text.is_boundary(cut)
+    })
+}
+
+proof fn reading_gives_sizes(reading: Reading, text: Text, alphabet: Alphabet, target: Target) {
+  require reading.is_valid(text, alphabet, target)
+  claim has_sizes(text, target)
 }
 
 internal spec fn Plan.offers(self, way: Way) -> Bool {

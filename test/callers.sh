@@ -28,7 +28,7 @@ END
 
   stet needs src/main.stet --fix > /dev/null
   stet release
-  test "$(out/caller | grep -Ecx '[a-z]{4}@example\.com')" = "$2"
+  test "$(out/main | grep -Ecx '[a-z]{4}@example\.com')" = "$2"
 }
 
 list='  addresses = exacttext.draw_distinct(letters, target, 1000, edit rng)
