@@ -4,10 +4,11 @@ import ../alphabet/frame { kinds_speak_for_row }
 import ../alphabet/row { Row }
 import ../solver/amount { Amount }
 import ./course { Course, Position }
-import ./odds { Odds, pick }
+import ./odds { Odds }
 import ./promise { has_counts, has_straddle }
 import ./reach { Reach }
 import ./shuffling { shuffle }
+import ./wheel { Wheel }
 
 // `reach` has to say that the course's target can be met.
 internal data Filler { course: Course, reach: Reach }
@@ -100,7 +101,8 @@ fn Filler.draw_opening(self, edit rng: Rng) -> Position {
   openings = @course.openings()
   weights =
     openings.map(opening => opening.pivot.map(pivot => @course.frame.kinds[pivot].weight) else 1.0)
-  chosen = pick(weights, edit rng, at => @reach.can_finish(openings[at]))
+  var wheel = Wheel.of(weights)
+  chosen = wheel.pick(edit rng, at => @reach.can_finish(openings[at]))
     else panic("a plan always has a way to begin")
   openings[chosen]
 }
@@ -156,7 +158,8 @@ fn Filler.sprint(self, start: Position, edit odds: Odds, edit rng: Rng) -> List<
 
 // Picks by weight among the kinds after which the text can still finish on target.
 fn Filler.next_kind(self, position: Position, edit rng: Rng) -> Int {
-  pick(@course.frame.kinds.map(kind => kind.weight), edit rng, kind => {
+  var wheel = Wheel.of(@course.frame.kinds.map(kind => kind.weight))
+  wheel.pick(edit rng, kind => {
     @course.can_add(position.side, position.latest, kind)
       and @reach.can_finish(@course.step(position, kind))
   }) else panic("a draw always has a way to finish")

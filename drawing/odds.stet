@@ -7,6 +7,7 @@
 import random { Rng }
 import ./course { Course, Position, Side, state_after }
 import ./reach { Reach }
+import ./wheel { Wheel }
 
 // Checking all through a long text would take minutes. So a step that has failed `patience` times
 // is set aside until the last stretch, which has every step that leaves at most this much to go.
@@ -45,9 +46,9 @@ internal fn Odds.new(course: Course, reach: Reach, side: Side) -> Odds {
 internal fn Odds.guess(edit self, position: Position, edit rng: Rng) -> Int? {
   row = @rows[state_after(position.latest)]
   is_late = position.left_to_go() <= last_stretch + @largest_bytes
-  weights = if is_late { row.late_weights } else { row.early_weights }
+  var wheel = Wheel.of(if is_late { row.late_weights } else { row.early_weights })
   var failed = List<Int>()
-  guess = pick(weights, edit rng, kind => {
+  guess = wheel.pick(edit rng, kind => {
     is_taken = row.failures[kind] == 0 or @reach.can_finish(@course.step(position, kind))
     if not is_taken { failed.push(kind) }
     is_taken
@@ -71,14 +72,5 @@ internal fn Odds.note_failure(edit self, latest: Int?, kind: Int) {
     row.failures[kind] += 1
     if is_for_good or row.failures[kind] >= patience { row.early_weights[kind] = 0.0 }
     if is_for_good { row.late_weights[kind] = 0.0 }
-  }
-}
-
-// Picks by weight among the choices that `can_finish`, and tests as few of them as it can.
-internal fn pick(take weights: List<F64>, edit rng: Rng, can_finish: fn(Int) -> Bool) -> Int? {
-  loop {
-    choice = try rng.weighted(weights)
-    if can_finish(choice) { return choice }
-    weights[choice] = 0.0
   }
 }
