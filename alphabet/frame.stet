@@ -6,18 +6,22 @@ import ./kind { Kind }
 import ./row { Row, row_of }
 import ./rules { Roles, no_character }
 
-// The lists of Bools have an entry for each kind. The last three fields are what the frame was made
-// from, which only claims read.
+// The lists have an entry for each kind. `may_follow[a][b]` and `may_precede[b][a]` both say that a
+// may come just before b. The last three fields are what the frame was made from, which only claims
+// read.
 pub type Frame {
   pub readonly kinds: List<Kind>,
   pub readonly may_be_first: List<Bool>,
   pub readonly may_be_last: List<Bool>,
   pub readonly may_be_empty: Bool,
+  pub readonly may_follow: List<List<Bool>>,
+  pub readonly may_precede: List<List<Bool>>,
   pub readonly alphabet: ProofOnly<Alphabet>,
   pub readonly prefix: ProofOnly<Row>,
   pub readonly suffix: ProofOnly<Row>,
 }
   claim @may_be_first.size == @kinds.size and @may_be_last.size == @kinds.size
+  claim @may_follow == @kinds.map(left => @kinds.map(right => left.can_precede(right)))
   claim every kind in @kinds { @alphabet.vouches_for(kind) }
   claim every at, kind in @kinds {
     if @may_be_first[at] { suits_start(kind, @prefix, @alphabet) }
@@ -80,11 +84,15 @@ pub fn Frame.of(alphabet: Alphabet, prefix: [Str], suffix: [Str]) -> Frame? {
     }
   }
 
+  may_follow = kinds.map(left => kinds.map(right => left.can_precede(right)))
+  may_precede = List.filled_by(kinds.size, right => may_follow.map(row => row[right]))
   Frame {
     kinds,
     may_be_first,
     may_be_last,
     may_be_empty,
+    may_follow,
+    may_precede,
     alphabet: proof_only(alphabet),
     prefix: proof_only(row_of(prefix)),
     suffix: proof_only(row_of(suffix)),

@@ -60,8 +60,17 @@ internal fn Position.is_overspent(self) -> Bool { not Amount {}.fits_in(@budget)
 internal fn Course.can_add(self, side: Side, latest: Int?, kind: Int) -> Bool {
   neighbor = latest else return side is :head or @frame.may_be_first[kind]
   match side {
-    :head => @frame.kinds[kind].can_precede(@frame.kinds[neighbor])
-    :tail => @frame.kinds[neighbor].can_precede(@frame.kinds[kind])
+    :head => @frame.may_follow[kind][neighbor]
+    :tail => @frame.may_follow[neighbor][kind]
+  }
+}
+
+// What `can_add` says of each kind. A head's position always has a latest kind.
+internal fn Course.addable(self, position: Position) -> [Bool] {
+  neighbor = position.latest else return @frame.may_be_first
+  match position.side {
+    :head => @frame.may_precede[neighbor]
+    :tail => @frame.may_follow[neighbor]
   }
 }
 
@@ -75,7 +84,6 @@ internal fn Course.can_end(self, side: Side, latest: Int?) -> Bool {
 }
 
 internal fn Course.step(self, position: Position, kind: Int) -> Position {
-  // allow(slow-guard): a kind has only a few roles to compare.
   require @can_add(position.side, position.latest, kind)
 
   Position { ..position, latest: kind, budget: position.budget.minus(@cost(position.side, kind)) }

@@ -5,7 +5,7 @@
 // might come before it later could have come after it now. Any other step may yet succeed, as with
 // a character that can only come last. So once it has failed, it's checked whenever it's guessed.
 import random { Rng }
-import ./course { Course, Position, Side, state_after }
+import ./course { Course, Position, Side }
 import ./reach { Reach }
 import ./wheel { Wheel }
 
@@ -14,45 +14,55 @@ import ./wheel { Wheel }
 const patience = 16
 const last_stretch = 64
 
-internal type Odds { course: read Course, reach: read Reach, rows: List<Row>, largest_bytes: Int }
+// States with the same stand-in share a row. They have the `fresh` one until a step fails there.
+//
+// The end of a text may take hundreds of guesses from one spot, so the wheel is kept between them.
+internal type Odds {
+  course: read Course,
+  reach: read Reach,
+  side: Side,
+  fresh: Row,
+  rows: Map<Int, Row> = Map(),
+  largest_bytes: Int,
+  wheel: Wheel = Wheel.new(),
+  loaded_for: Spot? = none,
+}
 
-// What may follow one state. Each list has an entry for each kind. The late weights are those of
-// the last stretch.
-data Row { stand_in: Int, early_weights: List<F64>, late_weights: List<F64>, failures: List<Int> }
+// All that a guess's weights depend on, until another step fails.
+data Spot { latest: Int?, is_late: Bool }
+
+// Each list has an entry for each kind. The late weights are those of the last stretch.
+data Row { early_weights: List<F64>, late_weights: List<F64>, failures: List<Int> }
 
 internal fn Odds.new(course: Course, reach: Reach, side: Side) -> Odds {
-  count = course.frame.kinds.size
-  rows = course.latest_by_state().map(latest => {
-    weights = List.filled_by(count, kind => if course.can_add(side, latest, kind) {
-      course.frame.kinds[kind].weight
-    } else {
-      0.0
-    })
-
-    Row {
-      stand_in: reach.stand_in(side, latest),
-      early_weights: weights,
-      late_weights: weights,
-      failures: List.filled(count, 0),
-    }
-  })
-
+  weights = course.frame.kinds.map(kind => kind.weight)
+  failures = List.filled(weights.size, 0)
+  fresh = Row { early_weights: weights, late_weights: weights, failures }
   largest_bytes = course.frame.kinds.map(kind => kind.size.bytes).max() else 0
-  Odds { course, reach, rows, largest_bytes }
+  Odds { course, reach, side, fresh, largest_bytes }
 }
 
 // Returns none if every kind that may come next fails or has been set aside, or if it finds that
 // `position` is already a dead end.
 internal fn Odds.guess(edit self, position: Position, edit rng: Rng) -> Int? {
-  row = @rows[state_after(position.latest)]
+  row = @rows.get(@reach.stand_in(@side, position.latest)) else @fresh
   is_late = position.left_to_go() <= last_stretch + @largest_bytes
-  var wheel = Wheel.of(if is_late { row.late_weights } else { row.early_weights })
+  spot = Spot { latest: position.latest, is_late }
+  if @loaded_for != spot {
+    @wheel.load(
+      if is_late { row.late_weights } else { row.early_weights },
+      @course.addable(position),
+    )
+  }
+
   var failed = List<Int>()
-  guess = wheel.pick(edit rng, kind => {
+  guess = @wheel.pick(edit rng, kind => {
     is_taken = row.failures[kind] == 0 or @reach.can_finish(@course.step(position, kind))
     if not is_taken { failed.push(kind) }
     is_taken
   })
+
+  @loaded_for = if failed.is_empty() { spot } else { none }
 
   // Nothing is set aside in the last stretch, so there's no need to count.
   if is_late or failed.is_empty() { return guess }
@@ -65,12 +75,16 @@ internal fn Odds.guess(edit self, position: Position, edit rng: Rng) -> Int? {
 
 // What's learned in one state holds in every other that can spend the same budgets.
 internal fn Odds.note_failure(edit self, latest: Int?, kind: Int) {
-  stand_in = @rows[state_after(latest)].stand_in
-  is_for_good = @rows[state_after(kind)].stand_in == stand_in
-  for edit row in @rows {
-    if row.stand_in != stand_in { continue }
-    row.failures[kind] += 1
-    if is_for_good or row.failures[kind] >= patience { row.early_weights[kind] = 0.0 }
-    if is_for_good { row.late_weights[kind] = 0.0 }
+  stand_in = @reach.stand_in(@side, latest)
+  is_for_good = @reach.stand_in(@side, kind) == stand_in
+  edit row = @rows.get_or_insert_by(stand_in, () => @fresh)
+  row.failures[kind] += 1
+  if is_for_good or row.failures[kind] >= patience { row.early_weights[kind] = 0.0 }
+  if is_for_good { row.late_weights[kind] = 0.0 }
+
+  if is_for_good and @loaded_for is some(spot) and spot.latest == latest {
+    @wheel.remove(kind)
+  } else {
+    @loaded_for = none
   }
 }
