@@ -47,20 +47,27 @@ fn exits_of(state: State) -> Exits {
 // preorder.
 fn covering(graph: Graph, exits: [Exits]) -> List<List<Bool>> {
   var covers = graph.states.map(a => graph.states.map(b => a.may_end or not b.may_end))
-  var has_changed = true
-  while has_changed {
-    has_changed = false
-    for a in 0..exits.size {
-      for b in 0..exits.size {
-        if covers[a][b] and not can_answer(exits[a], exits[b], covers) {
-          covers[a][b] = false
-          has_changed = true
-        }
-      }
-    }
+  loop {
+    next = narrowed(covers, exits)
+    if next == covers { return covers }
+    covers = next
+  }
+}
+
+// Drops each pair in which a can't answer b. `covers` is transitive, so it's enough to compare
+// their best exits, and most states have the same ones as many others.
+fn narrowed(covers: [List<Bool>], exits: [Exits]) -> List<List<Bool>> {
+  var groups = Map<List<(Amount, List<Int>)>, Int>(), group_of = List<Int>()
+  for own in exits {
+    best = own.map((cost, choices) => (cost, best_of(choices, covers)))
+    group_of.push(groups.get_or_insert(best, groups.size))
   }
 
-  covers
+  bests = groups.keys().map(best => Map.of_pairs(best))
+  answers = bests.map(ours => bests.map(theirs => can_answer(ours, theirs, covers)))
+  List.filled_by(exits.size, a => {
+    List.filled_by(exits.size, b => covers[a][b] and answers[group_of[a]][group_of[b]])
+  })
 }
 
 fn can_answer(ours: Exits, theirs: Exits, covers: [List<Bool>]) -> Bool {
