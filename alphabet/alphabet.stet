@@ -108,11 +108,7 @@ pub fn Alphabet.new(
   used = sources.filter(((_, weight)) => weight > 0)
   var pairs = forbidden.flat_map(rule => pairs_of(rule))
   if not may_merge {
-    for (source, _) in used {
-      invariant rules.cover(pairs, forbidden)
-
-      pairs.append(pairs_that_spell(source, start => is_supplied(start, used)))
-    }
+    pairs.append(pairs_that_spell(used.map(((source, _)) => source)))
   }
 
   mergers: [Merger] = if may_merge { [] } else { Merger.all }

@@ -80,19 +80,26 @@ pub fn pairs_of(rule: Rule) -> List<Pair> {
 
 // A cluster such as "ch" is several graphemes, so nothing in Unicode stops a "c" and an "h" from
 // spelling it by accident, and then being counted as one character. These pairs do.
-pub fn pairs_that_spell(source: Characters, is_supplied: fn(Str) -> Bool) -> List<Pair> {
-  :cluster(text) = source else return []
-  var pairs = List<Pair>(), at = 0
-  for grapheme in unicode.graphemes(text) {
-    next = grapheme.char_list()[0]
-    if is_supplied(text[..at]) {
-      pairs.push(Pair { left: :cluster(text[..at]), right: :range(next, next) })
-    }
+pub fn pairs_that_spell(sources: [Characters]) -> List<Pair> {
+  clusters = Set.of(sources.filter(source => source is :cluster(_)))
+  ranges = sources.filter(source => source is :range(_, _))
 
-    at += grapheme.size
+  // Many words begin alike, and every character is compared with every pair.
+  var pairs = Set<Pair>()
+  for source in clusters {
+    :cluster(text) = source else continue
+    var at = 0
+    for grapheme in unicode.graphemes(text) {
+      (left, next) = (Characters.cluster(text[..at]), grapheme.char_list()[0])
+      if at > 0 and (clusters.has(left) or ranges.any(range => range.has(text[..at]))) {
+        _ = pairs.add(Pair { left, right: :range(next, next) })
+      }
+
+      at += grapheme.size
+    }
   }
 
-  pairs
+  pairs.keys()
 }
 
 // The numbers of the pairs in which a character is the left half, and the right half. Mergers are
