@@ -19,7 +19,7 @@ fn checked(text: Str, target: Target) -> Text? {
     member: 0,
   })
 
-  checked_text(Course { frame, target }, row)
+  checked_text(Course { frame: Frozen.of(frame), target }, row)
 }
 
 test "a row is checked against every count and the straddle" {

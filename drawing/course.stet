@@ -11,8 +11,9 @@ import ../solver/graph { Edge, Graph, State }
 import ./promise { has_counts, has_straddle }
 import ./target { Target }
 
-// `target` is for the drawn part alone, so it has no prefix or suffix.
-internal data Course { frame: Frame, target: Target }
+// `target` is for the drawn part alone, so it has no prefix or suffix. A plan may make a course for
+// each text, so they share its frame.
+internal data Course { frame: Frozen<Frame>, target: Target }
 
 internal type Side = head | tail
 

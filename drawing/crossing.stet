@@ -17,7 +17,7 @@ internal type Crossing {
   internal readonly remainder: Remainder,
   internal readonly trial: Filler,
   across: Filler?,
-  reach: Reach,
+  reach: Frozen<Reach>,
 }
   claim if @across is some(across) {
     identical(across.course.frame, @trial.course.frame)
@@ -29,7 +29,7 @@ internal type Crossing {
 internal type Way = plain | sized(Size)
 
 // Returns none if the drawn part can have none of the remainder's sizes.
-internal fn Crossing.of(frame: Frame, remainder: Remainder) -> Crossing? {
+internal fn Crossing.of(frame: Frozen<Frame>, remainder: Remainder) -> Crossing? {
   claim if result is some(crossing) {
     crossing.remainder == remainder and identical(crossing.trial.course.frame, frame)
   }
@@ -40,7 +40,7 @@ internal fn Crossing.of(frame: Frame, remainder: Remainder) -> Crossing? {
   if not remainder.sizes.any(size => reach.can_meet(remainder.sized(size))) { return none }
 
   across = Filler.of(Course { frame, target: remainder.target })
-  Crossing { remainder, trial, across, reach }
+  Crossing { remainder, trial, across, reach: Frozen.of(reach) }
 }
 
 // Decides what goes across the boundary in one text. One of `ways` has to be open.

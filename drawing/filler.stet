@@ -11,7 +11,7 @@ import ./shuffling { shuffle }
 import ./wheel { Wheel }
 
 // `reach` has to say that the course's target can be met.
-internal data Filler { course: Course, reach: Reach }
+internal data Filler { course: Course, reach: Frozen<Reach> }
 
 // How many steps are guessed before the solver is asked about them.
 const sprint_length = 1024
@@ -21,7 +21,7 @@ internal fn Filler.of(take course: Course) -> Filler? {
   claim if result is some(filler) { identical(filler.course, old course) }
 
   reach = try Reach.of(course)
-  Filler { course, reach }
+  Filler { course, reach: Frozen.of(reach) }
 }
 
 internal fn Filler.draw(self, edit rng: Rng) -> Text {

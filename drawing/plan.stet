@@ -51,7 +51,7 @@ pub fn Plan.new(alphabet: Alphabet, target: Target) -> Plan fails Refusal {
   (prefix, suffix) =
     (characters_in(target.prefix, alphabet), characters_in(target.suffix, alphabet))
   remainder = Remainder.of(target, prefix, suffix) else fail :impossible
-  frame = Frame.of(alphabet, prefix, suffix) else fail :impossible
+  frame = Frozen.of(Frame.of(alphabet, prefix, suffix) else fail :impossible)
   if Crossing.of(frame, remainder) is some(crossing) {
     return Plan { target, middle: :crossing(crossing) }
   }

@@ -6,7 +6,7 @@ import ./target { Target }
 fn count(sources: [Characters], target: Target, limit: Size = 1_000_000_000_000_000) -> Size {
   alphabet = Alphabet.new(sources.map(source => (source, Size(1))), [], may_merge: true)
   frame = Frame.of(alphabet, [], []) else panic("there are no fixed parts")
-  filler = Filler.of(Course { frame, target }) else panic("the target can be met")
+  filler = Filler.of(Course { frame: Frozen.of(frame), target }) else panic("the target can be met")
   Tree.of(filler).count_up_to(limit)
 }
 
