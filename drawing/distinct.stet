@@ -1,5 +1,6 @@
 // Draws a list of different texts from a plan.
 import random { Rng }
+import ../solver/joint { Memo }
 import ./crossing { Way }
 import ./plan { Plan }
 import ./stock { Stock }
@@ -32,9 +33,9 @@ pub fn draw(plan: Plan, count: Size, edit rng: Rng) -> List<Text> fails TooFewTe
   claim if fails { identical(rng, old rng) }
 
   rng_at_start = rng
-  var texts = Set<Text>(), repeats = 0
+  var texts = Set<Text>(), repeats = 0, memo = Memo.new()
   while texts.size < count and repeats <= patience * texts.size {
-    if texts.add(plan.draw(edit rng)) { continue }
+    if texts.add(plan.draw_with(edit memo, edit rng)) { continue }
     repeats += 1
 
     // Counting can be slow with a large alphabet, and a list with no repeat doesn't need it.

@@ -3,6 +3,7 @@ import random { Rng }
 import ../alphabet/frame { kinds_speak_for_row }
 import ../alphabet/row { Row }
 import ../solver/amount { Amount }
+import ../solver/joint { Memo }
 import ./course { Course, Position }
 import ./odds { Odds }
 import ./promise { has_counts, has_straddle }
@@ -24,10 +25,10 @@ internal fn Filler.of(take course: Course) -> Filler? {
   Filler { course, reach: Frozen.of(reach) }
 }
 
-internal fn Filler.draw(self, edit rng: Rng) -> Text {
+internal fn Filler.draw(self, edit memo: Memo, edit rng: Rng) -> Text {
   claim any row: Row { row.text() == result.bytes and @course.is_met_by(row) }
 
-  kinds = @draw_kinds(edit rng)
+  kinds = @draw_kinds(edit memo, edit rng)
   var text = ""
 
   // The row that the claim asks for is what each write adds.
@@ -69,10 +70,11 @@ internal fn Filler.draw(self, edit rng: Rng) -> Text {
 
 // The bytes that a draw would have, without the cost of writing it.
 internal fn Filler.draw_size(self, edit rng: Rng) -> Int {
-  @draw_kinds(edit rng).sum(kind => @course.frame.kinds[kind].size.bytes)
+  var memo = Memo.new()
+  @draw_kinds(edit memo, edit rng).sum(kind => @course.frame.kinds[kind].size.bytes)
 }
 
-fn Filler.draw_kinds(self, edit rng: Rng) -> List<Int> {
+fn Filler.draw_kinds(self, edit memo: Memo, edit rng: Rng) -> List<Int> {
   claim @course.spends(result, @course.target.budget(), Amount {})
   claim every at in 1..result.size { @course.may_touch(result[at - 1], result[at]) }
   claim if result.size == 0 {
@@ -85,29 +87,29 @@ fn Filler.draw_kinds(self, edit rng: Rng) -> List<Int> {
     any at in 0..result.size { @course.straddles(result, at) }
   }
 
-  var position = @draw_opening(edit rng)
-  pivot = position.pivot else return @draw_side(edit position, edit rng)
-  head = @draw_side(edit position, edit rng)
+  var position = @draw_opening(edit memo, edit rng)
+  pivot = position.pivot else return @draw_side(edit position, edit memo, edit rng)
+  head = @draw_side(edit position, edit memo, edit rng)
   position = Position { ..position, side: :tail, latest: pivot }
-  row = head.reversed() + [pivot] + @draw_side(edit position, edit rng)
+  row = head.reversed() + [pivot] + @draw_side(edit position, edit memo, edit rng)
   prove row[..head.size] == head.reversed()
   prove if @course.target.straddle is not none { @course.straddles(row, head.size) }
   row
 }
 
-fn Filler.draw_opening(self, edit rng: Rng) -> Position {
+fn Filler.draw_opening(self, edit memo: Memo, edit rng: Rng) -> Position {
   claim @course.is_opening(result)
 
   openings = @course.openings()
   weights =
     openings.map(opening => opening.pivot.map(pivot => @course.frame.kinds[pivot].weight) else 1.0)
   var wheel = Wheel.of(weights)
-  chosen = wheel.pick(edit rng, at => @reach.can_finish(openings[at]))
+  chosen = wheel.pick(edit rng, at => @reach.can_finish(openings[at], edit memo))
     else panic("a plan always has a way to begin")
   openings[chosen]
 }
 
-fn Filler.draw_side(self, edit position: Position, edit rng: Rng) -> List<Int> {
+fn Filler.draw_side(self, edit position: Position, edit memo: Memo, edit rng: Rng) -> List<Int> {
   claim position.has_finished_side() and position.side == old position.side
   claim @course.spends(result, old position.budget, position.budget)
   claim @course.may_draw(old position, result) and @course.may_finish(old position, result)
@@ -118,7 +120,7 @@ fn Filler.draw_side(self, edit position: Position, edit rng: Rng) -> List<Int> {
   while not position.has_finished_side() {
     invariant @course.leads(start, kinds, position)
 
-    for kind in @sprint(position, edit odds, edit rng) {
+    for kind in @sprint(position, edit odds, edit memo, edit rng) {
       position = @course.step(position, kind)
       kinds.push(kind)
     }
@@ -135,33 +137,39 @@ fn Filler.draw_side(self, edit position: Position, edit rng: Rng) -> List<Int> {
 // Guesses many steps, and returns those before the first dead end. Asking the solver costs far more
 // than a guess does, and if a text can finish from one position, it could from all the earlier
 // ones.
-fn Filler.sprint(self, start: Position, edit odds: Odds, edit rng: Rng) -> List<Int> {
+fn Filler.sprint(
+  self,
+  start: Position,
+  edit odds: Odds,
+  edit memo: Memo,
+  edit rng: Rng,
+) -> List<Int> {
   var kinds = List<Int>(), reached = List<Position>(), position = start
   while kinds.size < sprint_length
       and not position.has_finished_side()
       and not position.is_overspent() {
-    kind = odds.guess(position, edit rng) else break
+    kind = odds.guess(position, edit memo, edit rng) else break
     position = @course.step(position, kind)
     kinds.push(kind)
     reached.push(position)
   }
 
   // A step that was set aside may be the only way on.
-  if kinds.is_empty() { return [@next_kind(start, edit rng)] }
-  if @reach.can_finish(position) { return kinds }
+  if kinds.is_empty() { return [@next_kind(start, edit memo, edit rng)] }
+  if @reach.can_finish(position, edit memo) { return kinds }
 
-  safe = reached.partition_point(each => @reach.can_finish(each))
+  safe = reached.partition_point(each => @reach.can_finish(each, edit memo))
   odds.note_failure(if safe == 0 { start.latest } else { some(kinds[safe - 1]) }, kinds[safe])
   kinds.truncate(safe)
   kinds
 }
 
 // Picks by weight among the kinds after which the text can still finish on target.
-fn Filler.next_kind(self, position: Position, edit rng: Rng) -> Int {
+fn Filler.next_kind(self, position: Position, edit memo: Memo, edit rng: Rng) -> Int {
   var wheel = Wheel.of(@course.frame.kinds.map(kind => kind.weight))
   wheel.pick(edit rng, kind => {
     @course.can_add(position.side, position.latest, kind)
-      and @reach.can_finish(@course.step(position, kind))
+      and @reach.can_finish(@course.step(position, kind), edit memo)
   }) else panic("a draw always has a way to finish")
 }
 

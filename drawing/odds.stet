@@ -5,6 +5,7 @@
 // might come before it later could have come after it now. Any other step may yet succeed, as with
 // a character that can only come last. So once it has failed, it's checked whenever it's guessed.
 import random { Rng }
+import ../solver/joint { Memo }
 import ./course { Course, Position, Side }
 import ./reach { Reach }
 import ./wheel { Wheel }
@@ -44,7 +45,7 @@ internal fn Odds.new(course: Course, reach: Reach, side: Side) -> Odds {
 
 // Returns none if every kind that may come next fails or has been set aside, or if it finds that
 // `position` is already a dead end.
-internal fn Odds.guess(edit self, position: Position, edit rng: Rng) -> Int? {
+internal fn Odds.guess(edit self, position: Position, edit memo: Memo, edit rng: Rng) -> Int? {
   row = @rows.get(@reach.stand_in(@side, position.latest)) else @fresh
   is_late = position.left_to_go() <= last_stretch + @largest_bytes
   spot = Spot { latest: position.latest, is_late }
@@ -57,7 +58,7 @@ internal fn Odds.guess(edit self, position: Position, edit rng: Rng) -> Int? {
 
   var failed = List<Int>()
   guess = @wheel.pick(edit rng, kind => {
-    is_taken = row.failures[kind] == 0 or @reach.can_finish(@course.step(position, kind))
+    is_taken = row.failures[kind] == 0 or @reach.can_finish(@course.step(position, kind), edit memo)
     if not is_taken { failed.push(kind) }
     is_taken
   })
@@ -68,7 +69,7 @@ internal fn Odds.guess(edit self, position: Position, edit rng: Rng) -> Int? {
   if is_late or failed.is_empty() { return guess }
 
   // Every step fails from a dead end, so that mustn't count against one.
-  if not @reach.can_finish(position) { return none }
+  if not @reach.can_finish(position, edit memo) { return none }
   for kind in failed { @note_failure(position.latest, kind) }
   guess
 }

@@ -4,6 +4,7 @@ import ../alphabet/alphabet { Alphabet }
 import ../alphabet/fixed { characters_in }
 import ../alphabet/frame { Frame }
 import ../alphabet/row { Row, row_of }
+import ../solver/joint { Memo }
 import ./course { Course }
 import ./crossing { Crossing, Way }
 import ./filler { Filler }
@@ -82,12 +83,20 @@ pub fn Plan.draw(self, edit rng: Rng) -> Text {
       and (reading.prefix, reading.suffix) == fixed_parts_of(self)
   }
 
+  var memo = Memo.new()
+  @draw_with(edit memo, edit rng)
+}
+
+// Draws that share a memo give the same texts, sooner.
+internal fn Plan.draw_with(self, edit memo: Memo, edit rng: Rng) -> Text {
+  claim @is_met_by(result)
+
   match @middle {
-    :filler(filler) => @whole_text(filler.course, filler.draw(edit rng))
+    :filler(filler) => @whole_text(filler.course, filler.draw(edit memo, edit rng))
     :crossing(crossing) => {
       way = crossing.choose(edit rng, _ => true)
       filler = crossing.filler(way)
-      @whole_text(filler.course, filler.draw(edit rng))
+      @whole_text(filler.course, filler.draw(edit memo, edit rng))
     }
   }
 }

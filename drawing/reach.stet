@@ -1,7 +1,7 @@
 // Knows from which positions a draw can still finish on its target.
 import ../solver/amount { Amount }
 import ../solver/endings { Endings }
-import ../solver/joint { Joint }
+import ../solver/joint { Joint, Memo }
 import ./course { Course, Position, Side, state_after }
 import ./target { Target }
 
@@ -15,7 +15,8 @@ internal fn Reach.of(course: Course) -> Reach? {
   if course.target.straddle is none { return :tail_only(tails) }
 
   reach = Reach.both_sides(Joint.of(Endings.of(course.graph(:head), budget), tails))
-  if course.openings().any(opening => reach.can_finish(opening)) { reach } else { none }
+  var memo = Memo.new()
+  if course.openings().any(opening => reach.can_finish(opening, edit memo)) { reach } else { none }
 }
 
 // For a course with no straddle, whose target may be too large. It knows of every smaller one too.
@@ -25,15 +26,17 @@ internal fn Reach.up_to(course: Course) -> Reach {
 
 // The target has no straddle.
 internal fn Reach.can_meet(self, target: Target) -> Bool {
-  @can_finish(Position { side: :tail, pivot: none, latest: none, budget: target.budget() })
+  :tail_only(tails) = self else panic("there's no straddle")
+  tails.can_spend(state_after(none), target.budget())
 }
 
-internal fn Reach.can_finish(self, position: Position) -> Bool {
+internal fn Reach.can_finish(self, position: Position, edit memo: Memo) -> Bool {
   state = state_after(position.latest)
   match self {
     :tail_only(tails) => tails.can_spend(state, position.budget)
     :both_sides(joint) if position.side is :tail => joint.tails.can_spend(state, position.budget)
-    :both_sides(joint) => joint.can_spend(state, state_after(position.pivot), position.budget)
+    :both_sides(joint) =>
+      joint.can_spend(state, state_after(position.pivot), position.budget, edit memo)
   }
 }
 

@@ -5,6 +5,7 @@
 // If neighbors may merge, "ab" may be one cluster or two letters, and a long text can be parsed in
 // countless ways. So a path doesn't choose characters. Its node lists every parse so far.
 import ../alphabet/characters { Characters, char_at }
+import ../solver/joint { Memo }
 import ./course { Position }
 import ./filler { Filler }
 
@@ -99,8 +100,9 @@ internal fn Tree.count_up_to(self, limit: Size) -> Size {
 }
 
 internal fn Tree.root(self) -> Node {
+  var memo = Memo.new()
   @filler.course.openings()
-    .filter(opening => @filler.reach.can_finish(opening))
+    .filter(opening => @filler.reach.can_finish(opening, edit memo))
     .map(position => Parse { position, is_opening: position.pivot is not none })
 }
 
@@ -133,11 +135,11 @@ fn Tree.moves(self, from: Int, parse: Parse) -> List<Move> {
   if parse.unread is some(unread) { return [@read(from, parse, unread)] }
 
   (course, position) = (@filler.course, parse.position)
-  var moves = List<Move>(), total = 0.0
+  var moves = List<Move>(), total = 0.0, memo = Memo.new()
   for kind, sources in @sources {
     if not course.can_add(position.side, position.latest, kind) { continue }
     stepped = Parse { ..parse, position: course.step(position, kind) }
-    if not @filler.reach.can_finish(stepped.position) { continue }
+    if not @filler.reach.can_finish(stepped.position, edit memo) { continue }
     total += course.frame.kinds[kind].weight
     for member, source in sources {
       move = @read(from, stepped, Unread { kind, member, start: 0, end: source.codes.size })

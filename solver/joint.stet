@@ -6,6 +6,7 @@
 import ./amount { Amount }
 import ./cone { Cone }
 import ./endings { Endings }
+import ./pool { SumsId }
 import ./sums { Sums }
 
 // `cone` is around every loop of both sides.
@@ -16,7 +17,44 @@ pub fn Joint.of(take heads: Endings, take tails: Endings) -> Joint {
   Joint { heads, tails, cone }
 }
 
-pub fn Joint.can_spend(self, head_state: Int, tail_state: Int, budget: Amount) -> Bool {
+// What one joint's earlier questions have worked out, since draws ask much the same ones. It saves
+// time, and changes no answer. There's a search for each pair of a head's loops and a tail's, and
+// `size` counts the answers here and in those.
+pub type Memo {
+  answers: Map<(Int, Int, Amount), Bool> = Map(),
+  searches: Map<(SumsId, SumsId), Search> = Map(),
+  size: Int = 0,
+}
+
+// A memo begins again when it outgrows this, at about 100 MB.
+const most_answers = 1_000_000
+
+pub fn Memo.new() -> Memo { Memo {} }
+
+pub fn Joint.can_spend(
+  self,
+  head_state: Int,
+  tail_state: Int,
+  budget: Amount,
+  edit memo: Memo,
+) -> Bool {
+  question = (@heads.stand_ins[head_state], @tails.stand_ins[tail_state], budget)
+  if memo.answers.get(question) is some(known) { return known }
+  if memo.size > most_answers { memo = Memo.new() }
+
+  answer = @can_any_pair_spend(head_state, tail_state, budget, edit memo)
+  memo.answers[question] = answer
+  memo.size += 1
+  answer
+}
+
+fn Joint.can_any_pair_spend(
+  self,
+  head_state: Int,
+  tail_state: Int,
+  budget: Amount,
+  edit memo: Memo,
+) -> Bool {
   tails = @tails.families_of(tail_state)
   if tails.is_empty() { return false }
   room_for_tail = @cone.moved_to(tails.flat_map(tail => tail.costs))
@@ -25,7 +63,7 @@ pub fn Joint.can_spend(self, head_state: Int, tail_state: Int, budget: Amount) -
     if rests.is_empty() { continue }
     for tail in tails {
       amounts = @left_for_loops(rests, tail.costs)
-      if @can_make_any(@heads.sums(head.loops), @tails.sums(tail.loops), amounts) { return true }
+      if @can_make_any((head.loops, tail.loops), amounts, edit memo) { return true }
     }
   }
 
@@ -44,45 +82,51 @@ fn Joint.left_for_loops(self, budgets: [Amount], costs: [Amount]) -> List<Amount
   amounts
 }
 
-fn Joint.can_make_any(self, head: Sums, tail: Sums, amounts: [Amount]) -> Bool {
+fn Joint.can_make_any(self, loops: (SumsId, SumsId), amounts: [Amount], edit memo: Memo) -> Bool {
   if amounts.is_empty() { return false }
-  cone = if @cone.is_spanned_by(head.cone, tail.cone) { @cone } else { head.cone.joined(tail.cone) }
-  var search = Search { head, tail, cone }
-  amounts.any(amount => search.start_round(amount))
+  (head, tail) = (@heads.sums(loops.0), @tails.sums(loops.1))
+  edit search = memo.searches.get_or_insert_by(loops, () => Search { cone: @cone_of(head, tail) })
+
+  size_before = search.size()
+  answer = amounts.any(amount => search.start_round(head, tail, amount))
+  memo.size += search.size() - size_before
+  answer
+}
+
+fn Joint.cone_of(self, head: Sums, tail: Sums) -> Cone {
+  if @cone.is_spanned_by(head.cone, tail.cone) { @cone } else { head.cone.joined(tail.cone) }
 }
 
 // This halves an amount as Sums does, but each round takes off one leftover from each side. The
-// sets hold what each half of a round has been given, which there's no use in trying again.
-type Search {
-  head: read Sums,
-  tail: read Sums,
-  cone: read Cone,
-  tried_on_head: Set<Amount> = Set(),
-  tried_on_tail: Set<Amount> = Set(),
-}
+// maps have the answer for each amount that either half of a round has been given.
+type Search { cone: Cone, on_head: Map<Amount, Bool> = Map(), on_tail: Map<Amount, Bool> = Map() }
 
-fn Search.start_round(edit self, amount: Amount) -> Bool {
+fn Search.size(self) -> Int { @on_head.size + @on_tail.size }
+
+fn Search.start_round(edit self, head: Sums, tail: Sums, amount: Amount) -> Bool {
   if amount.is_zero() { return true }
-  if not @cone.has(amount) or not @tried_on_head.add(amount) { return false }
-  head = @head
-  for leftovers in head.leftovers_by_parity {
-    for leftover in leftovers {
-      rest = amount.minus(leftover)
+  if not @cone.has(amount) { return false }
+  if @on_head.get(amount) is some(known) { return known }
 
-      // allow(may-not-terminate): each round halves the amount, so there are at most 57.
-      if leftover.fits_in(amount) and rest.lead % 2 == 0 and @finish_round(rest) { return true }
-    }
-  }
+  answer = head.leftovers_by_parity.any(leftovers => leftovers.any(leftover => {
+    rest = amount.minus(leftover)
 
-  false
+    // allow(may-not-terminate): each round halves the amount, so there are at most 57.
+    leftover.fits_in(amount) and rest.lead % 2 == 0 and @finish_round(head, tail, rest)
+  }))
+
+  @on_head[amount] = answer
+  answer
 }
 
-fn Search.finish_round(edit self, amount: Amount) -> Bool {
-  if not @cone.has(amount) or not @tried_on_tail.add(amount) { return false }
-  tail = @tail
-  for leftover in tail.leftovers_by_parity[amount.parity()] {
-    if leftover.fits_in(amount) and @start_round(amount.minus(leftover).halved()) { return true }
-  }
+fn Search.finish_round(edit self, head: Sums, tail: Sums, amount: Amount) -> Bool {
+  if not @cone.has(amount) { return false }
+  if @on_tail.get(amount) is some(known) { return known }
 
-  false
+  answer = tail.leftovers_by_parity[amount.parity()].any(leftover => {
+    leftover.fits_in(amount) and @start_round(head, tail, amount.minus(leftover).halved())
+  })
+
+  @on_tail[amount] = answer
+  answer
 }
