@@ -41,6 +41,10 @@ internal fn Course.openings(self) -> List<Position> {
   openings
 }
 
+internal fn Course.weight_of(self, opening: Position) -> F64 {
+  opening.pivot.map(pivot => @frame.kinds[pivot].weight) else 1.0
+}
+
 internal fn Position.has_finished_side(self) -> Bool {
   match @side {
     :head => @budget.lead == 0

@@ -40,20 +40,20 @@ pub fn draw(plan: Plan, count: Size, edit rng: Rng) -> List<Text> fails TooFewTe
 
     // Counting can be slow with a large alphabet, and a list with no repeat doesn't need it.
     if repeats > 1 { continue }
-    available = count_up_to(plan, count)
+    available = count_up_to(plan, count, edit memo)
     if available < count {
       rng = rng_at_start
       fail TooFewTexts { available }
     }
   }
 
-  fill_from_stock(plan, edit texts, count, edit rng)
+  fill_from_stock(plan, edit texts, count, edit memo, edit rng)
   texts.keys()
 }
 
 // There have to be `count` texts. A stock gives each just once, so this takes at most `count`
 // draws.
-fn fill_from_stock(plan: Plan, edit texts: Set<Text>, count: Size, edit rng: Rng) {
+fn fill_from_stock(plan: Plan, edit texts: Set<Text>, count: Size, edit memo: Memo, edit rng: Rng) {
   proved require texts.size <= count, every text in texts { plan.is_met_by(text) }
   claim texts.size == count and every text in texts { plan.is_met_by(text) }
 
@@ -62,17 +62,17 @@ fn fill_from_stock(plan: Plan, edit texts: Set<Text>, count: Size, edit rng: Rng
     invariant every _, stock in stocks { plan.is_completed_by(stock.tree.filler.course) }
 
     way = plan.choose(edit rng, each => not (stocks.get(each) is some(stock) and stock.is_empty()))
-    edit stock = stocks.get_or_insert_by(way, () => Stock.of(plan.filler(way)))
-    middle = stock.draw(edit rng)
+    edit stock = stocks.get_or_insert_by(way, () => Stock.of(plan.filler(way), edit memo))
+    middle = stock.draw(edit memo, edit rng)
     _ = texts.add(plan.whole_text(stock.tree.filler.course, middle))
   }
 }
 
 // How many texts meet the plan's target, or `limit` if there are more.
-fn count_up_to(plan: Plan, limit: Size) -> Size {
+fn count_up_to(plan: Plan, limit: Size, edit memo: Memo) -> Size {
   var total: Size = 0
   for way in plan.ways() {
-    total += Tree.of(plan.filler(way)).count_up_to(limit - total)
+    total += Tree.of(plan.filler(way), edit memo).count_up_to(limit - total, edit memo)
     if total == limit { break }
   }
 

@@ -101,9 +101,7 @@ fn Filler.draw_opening(self, edit memo: Memo, edit rng: Rng) -> Position {
   claim @course.is_opening(result)
 
   openings = @course.openings()
-  weights =
-    openings.map(opening => opening.pivot.map(pivot => @course.frame.kinds[pivot].weight) else 1.0)
-  var wheel = Wheel.of(weights)
+  var wheel = Wheel.of(openings.map(opening => @course.weight_of(opening)))
   chosen = wheel.pick(edit rng, at => @reach.can_finish(openings[at], edit memo))
     else panic("a plan always has a way to begin")
   openings[chosen]

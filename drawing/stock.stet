@@ -1,11 +1,13 @@
 // Draws each text of a course once, by weight, until there are none left.
 import random { Rng }
+import ../alphabet/characters { char_at }
 import ../alphabet/row { Row }
+import ../solver/joint { Memo }
 import ./checking { Proposed, checked_text }
 import ./course { Side }
 import ./filler { Filler }
-import ./tree { Branch, Node, Parse, Tree, code_point_of }
-import ./urn { Urn, above_zero }
+import ./tree { Branch, Node, Parse, Tree }
+import ./urn { Urn, above_zero, widest }
 
 // `branches` keeps the tree's answers, which have `move_count` moves in all.
 internal type Stock {
@@ -21,27 +23,27 @@ const most_moves = 200_000
 // How likely one of a node's parses is beside the others, and the latest of its picks.
 data Guess { odds: F64, latest: Int? }
 
-// One character of a parse. `code` is the first of its code points that was read.
+// One character of a parse. `code` is the last of its code points that was read.
 data Pick { side: Side, kind: Int, member: Int, code: Int, earlier: Int? }
 
-internal fn Stock.of(take filler: Filler) -> Stock {
-  Stock { tree: Tree.of(filler), urn: Urn.new() }
+internal fn Stock.of(take filler: Filler, edit memo: Memo) -> Stock {
+  Stock { tree: Tree.of(filler, edit memo), urn: Urn.new() }
 }
 
 internal fn Stock.is_empty(self) -> Bool { @urn.is_empty() }
 
-internal fn Stock.draw(edit self, edit rng: Rng) -> Text {
+internal fn Stock.draw(edit self, edit memo: Memo, edit rng: Rng) -> Text {
   claim identical(@tree, old @tree)
   claim any row: Row {
     row.text() == result.bytes and @tree.filler.course.is_met_by(row)
   }
 
-  picks = @walk(edit rng)
+  picks = @walk(edit memo, edit rng)
   @urn.finish()
   course = @tree.filler.course
   row = picks.map(pick => {
     character = match course.frame.kinds[pick.kind].members[pick.member].run {
-      :range(_, _) => "{code_point_of(pick.code)}"
+      :range(_, _) => "{char_at(pick.code)}"
       :cluster(text) => text
     }
 
@@ -52,13 +54,14 @@ internal fn Stock.draw(edit self, edit rng: Rng) -> Text {
 }
 
 // Goes from the root to a text that hasn't been drawn, and returns one parse of it.
-fn Stock.walk(edit self, edit rng: Rng) -> List<Pick> {
-  var node = @tree.root(), picks = List<Pick>()
-  var guesses = node.map(_ => Guess { odds: 1.0, latest: none })
+fn Stock.walk(edit self, edit memo: Memo, edit rng: Rng) -> List<Pick> {
+  var node = @tree.root, picks = List<Pick>()
+  var guesses =
+    node.map(parse => Guess { odds: @tree.filler.course.weight_of(parse.position), latest: none })
   loop {
-    @learn(node)
+    @learn(node, edit memo)
     branches = @branches.get(node) else panic("the node has just been learned")
-    var weights = branches.map(branch => F64(branch.codes.count()) * odds_of(branch, guesses))
+    var weights = branches.map(branch => odds_of(branch, guesses))
     finished = node.find_where(parse => parse.is_finished())
     if finished is some(at) { weights.push(guesses[at].odds) }
 
@@ -66,19 +69,19 @@ fn Stock.walk(edit self, edit rng: Rng) -> List<Pick> {
     if finished is some(at) and choice == branches.size { return row_of(picks, guesses[at].latest) }
 
     branch = branches[choice]
-    code = branch.codes.first + @urn.choose_below(branch.codes.count(), edit rng)
+    code = branch.codes.map(codes => codes.first + @urn.choose_below(codes.count(), edit rng))
     (node, guesses) = follow(node, guesses, branch, code, edit picks)
   }
 }
 
-fn Stock.learn(edit self, node: Node) {
+fn Stock.learn(edit self, node: Node, edit memo: Memo) {
   if @branches.has(node) { return }
   if @move_count > most_moves {
     @branches.clear()
     @move_count = 0
   }
 
-  branches = @tree.branches(node)
+  branches = @tree.branches(node, widest, edit memo)
   @move_count += branches.sum(branch => branch.moves.size)
   @branches[node] = branches
 }
@@ -92,15 +95,22 @@ fn follow(
   node: Node,
   guesses: [Guess],
   branch: Branch,
-  code: Int,
+  code: Int?,
   edit picks: List<Pick>,
 ) -> (Node, List<Guess>) {
   total = odds_of(branch, guesses)
   var next = Map<Parse, Guess>()
   for move in branch.moves {
     var latest = guesses[move.from].latest
-    if move.begins is some((kind, member)) {
-      picks.push(Pick { side: node[move.from].position.side, kind, member, code, earlier: latest })
+    if move.ends is some((kind, member)) and code is some(last) {
+      picks.push(Pick {
+        side: node[move.from].position.side,
+        kind,
+        member,
+        code: last,
+        earlier: latest,
+      })
+
       latest = picks.size - 1
     }
 

@@ -4,72 +4,64 @@
 //
 // If neighbors may merge, "ab" may be one cluster or two letters, and a long text can be parsed in
 // countless ways. So a path doesn't choose characters. Its node lists every parse so far.
-import ../alphabet/characters { Characters, char_at }
 import ../solver/joint { Memo }
-import ./course { Position }
+import ./course { Course, Position }
 import ./filler { Filler }
+import ./lexicon { Codes, Lexicon, Unread }
 
-// `sources` has a list for each kind.
-internal type Tree { internal readonly filler: Filler, sources: List<List<Source>> }
-
-// One member of a kind. `weight` is that of each of its characters, and `codes` has the values that
-// each of their code points can have.
-data Source { weight: F64, codes: List<Codes> }
-
-// Includes both ends.
-internal data Codes { first: Int, last: Int }
+internal type Tree {
+  internal readonly filler: Filler,
+  internal readonly root: Node,
+  lexicon: Lexicon,
+}
 
 internal type Node = List<Parse>
 
 // `position` has already counted the character that's being read. `past_boundary` is the rest of
 // the pivot, which is read after the head.
+//
+// The code point at the boundary is read first, and where it starts is part of that choice. Until
+// then, `overhang` is how many of its bytes come before the boundary.
 internal data Parse {
   position: Position,
-  is_opening: Bool = false,
   unread: Unread? = none,
   past_boundary: Unread? = none,
+  overhang: Int = 0,
 }
 
-// Some of a source's code points, and at least one.
-internal data Unread { kind: Int, member: Int, start: Int, end: Int }
+// Takes parse number `from` of a node to another parse, which it does with this `chance`. `ends` is
+// the kind and member of a character that it finishes.
+internal data Move { from: Int, to: Parse, chance: F64, ends: (Int, Int)? = none }
 
-// Reads any one of `codes`, and so takes parse number `from` of a node to another parse. That
-// parse takes each of them with this `chance`. `begins` is the kind and member of a new character.
-internal data Move {
-  codes: Codes,
-  from: Int,
-  to: Parse,
-  chance: F64 = 1.0,
-  begins: (Int, Int)? = none,
+// Each of `codes` has a subtree of its own, and they're all alike. A branch with no codes reads
+// nothing, and only narrows the choice of the next code point.
+internal data Branch { codes: Codes?, moves: List<Move> }
+
+// A character that parse number `from` is reading or may begin. `parse` has stepped to it, and its
+// entries are drawn from among those that weigh `total`.
+data Reader { from: Int, parse: Parse, unread: Unread, total: F64 }
+
+internal fn Tree.of(take filler: Filler, edit memo: Memo) -> Tree {
+  course = filler.course
+  lexicon = Lexicon.of(course.frame.kinds, from_anywhere: course.target.straddle is not none)
+  root = course.openings()
+    .filter(opening => filler.reach.can_finish(opening, edit memo))
+    .map(opening => first_parse(course, lexicon, opening))
+
+  Tree { filler, root, lexicon }
 }
 
-// Each of `codes` has a subtree of its own, and they're all alike.
-internal data Branch { codes: Codes, moves: List<Move> }
-
-// The code point at the boundary is read first. Where it starts is part of that choice, so this is
-// added to it for each of its bytes that come before the boundary.
-const code_space = 0x11_0000
-
-internal fn Tree.of(take filler: Filler) -> Tree {
-  sources = filler.course.frame.kinds.map(kind => kind.members.map(member => Source {
-    weight: member.weight_of_each(),
-    codes: codes_of(member.run),
-  }))
-
-  Tree { filler, sources }
+// A pivot is read from its code point that has the first byte past the boundary.
+fn first_parse(course: Course, lexicon: Lexicon, position: Position) -> Parse {
+  kind = position.pivot else return Parse { position }
+  lead = course.target.budget().lead - position.budget.lead
+  seams = course.frame.kinds[kind].seams
+  first = seams.partition_point(seam => seam <= lead)
+  overhang = lead - (if first == 0 { 0 } else { seams[first - 1] })
+  Parse { position, unread: lexicon.all_of(kind, first), overhang }
 }
 
-fn codes_of(run: Characters) -> List<Codes> {
-  match run {
-    :range(first, last) => [Codes { first: Int(first), last: Int(last) }]
-    :cluster(text) => text.chars.map(char => Codes { first: Int(char), last: Int(char) })
-  }
-}
-
-internal fn Codes.count(self) -> Int { @last - @first + 1 }
-
-// The code point that a branch's code stands for.
-internal fn code_point_of(code: Int) -> Char { char_at(code % code_space) }
+internal fn Branch.count(self) -> Int { @codes?.count() else 1 }
 
 internal fn Branch.next(self) -> Node { Set.of(@moves.map(move => move.to)).keys() }
 
@@ -79,15 +71,17 @@ internal fn Parse.is_finished(self) -> Bool {
 
 // How many texts there are, or `limit` if there are more. Each path leads to a text of its own, so
 // this stops at the depth where there are enough paths.
-internal fn Tree.count_up_to(self, limit: Size) -> Size {
-  var paths_to = Map.of_pairs([(@root(), i128(1))]), total = i128(1)
+internal fn Tree.count_up_to(self, limit: Size, edit memo: Memo) -> Size {
+  var paths_to = Map.of_pairs([(@root, i128(1))]), total = i128(1)
   while not paths_to.is_empty() and total < limit {
     var deeper = Map<Node, i128>()
     for node, paths in paths_to {
       if not node.any(parse => parse.is_finished()) { total -= paths }
-      for branch in @branches(node) {
-        deeper.get_or_insert(branch.next(), 0) += paths * branch.codes.count()
-        total += paths * branch.codes.count()
+
+      // Narrowing would bring equal nodes to different depths, where they wouldn't be merged.
+      for branch in @branches_by(@readers(node, edit memo), 1) {
+        deeper.get_or_insert(branch.next(), 0) += paths * branch.count()
+        total += paths * branch.count()
       }
 
       if total >= limit { break }
@@ -99,97 +93,95 @@ internal fn Tree.count_up_to(self, limit: Size) -> Size {
   Size(min(total, limit))
 }
 
-internal fn Tree.root(self) -> Node {
-  var memo = Memo.new()
-  @filler.course.openings()
-    .filter(opening => @filler.reach.can_finish(opening, edit memo))
-    .map(position => Parse { position, is_opening: position.pivot is not none })
-}
-
-// Moves may overlap, so their codes are split wherever one begins or ends.
-internal fn Tree.branches(self, node: Node) -> List<Branch> {
-  var moves = List<Move>()
-  for from, parse in node { moves.append(@moves(from, parse)) }
-
-  var edges = moves.flat_map(move => [move.codes.first, move.codes.last + 1]).sorted()
-  edges.dedup()
-  var moves_at = List.filled(edges.size, List<Move>())
-  for move in moves {
-    start = edges.partition_point(edge => edge < move.codes.first)
-    end = edges.partition_point(edge => edge <= move.codes.last)
-    for at in start..end { moves_at[at].push(move) }
+// There are at most `widest`. If more symbols than that may come next, they're narrowed down first.
+internal fn Tree.branches(self, node: Node, widest: Int, edit memo: Memo) -> List<Branch> {
+  readers = @readers(node, edit memo)
+  if readers.sum(reader => reader.unread.end - reader.unread.start) <= widest {
+    return @branches_by(readers, 1)
   }
 
-  var branches = List<Branch>()
-  for at, here in moves_at {
-    if here.is_empty() { continue }
-    codes = Codes { first: edges[at], last: edges[at + 1] - 1 }
-    branches.push(Branch { codes, moves: here })
+  var low = Int.max_value(), high = 0
+  for reader in readers {
+    (first, last) = @lexicon.next_symbols(reader.unread)
+    (low, high) = (min(low, @key(reader, first)), max(high, @key(reader, last)))
   }
 
-  branches
+  var width = 1
+  while high / width - low / width >= widest { width *= 2 }
+  @branches_by(readers, width)
 }
 
-fn Tree.moves(self, from: Int, parse: Parse) -> List<Move> {
-  if parse.is_opening { return @opening_moves(from, parse.position) }
-  if parse.unread is some(unread) { return [@read(from, parse, unread)] }
+// A symbol is a different choice with each overhang.
+fn Tree.key(self, reader: Reader, symbol: Int) -> Int {
+  reader.parse.overhang * @lexicon.symbol_count() + symbol
+}
 
-  (course, position) = (@filler.course, parse.position)
-  var moves = List<Move>(), total = 0.0, memo = Memo.new()
-  for kind, sources in @sources {
-    if not course.can_add(position.side, position.latest, kind) { continue }
-    stepped = Parse { ..parse, position: course.step(position, kind) }
-    if not @filler.reach.can_finish(stepped.position, edit memo) { continue }
-    total += course.frame.kinds[kind].weight
-    for member, source in sources {
-      move = @read(from, stepped, Unread { kind, member, start: 0, end: source.codes.size })
-      moves.push(Move { ..move, chance: source.weight, begins: (kind, member) })
+// Has a branch for each `width` keys. It reads its symbol if that's 1, and otherwise narrows.
+fn Tree.branches_by(self, readers: [Reader], width: Int) -> List<Branch> {
+  var moves = Map<Int, List<Move>>()
+  for reader in readers {
+    for (group, part) in @lexicon.parts(reader.unread, symbol => @key(reader, symbol) / width) {
+      (from, chance) = (reader.from, @lexicon.weight(part) / reader.total)
+      moves.get_or_insert(group, []).push(
+        if width == 1 {
+          @read(reader, part, chance)
+        } else {
+          Move { from, to: Parse { ..reader.parse, unread: part }, chance }
+        }
+      )
     }
   }
 
-  for edit move in moves { move.chance /= total }
-  moves
+  moves.map((group, own) => Branch {
+    codes: if width == 1 { @lexicon.codes(group % @lexicon.symbol_count()) } else { none },
+    moves: own,
+  })
 }
 
-// Reads the pivot's code point that has the first byte past the boundary. All of the root's moves
-// are one choice, so their weights serve as their chances.
-fn Tree.opening_moves(self, from: Int, position: Position) -> List<Move> {
-  kind = position.pivot else panic("an opening has a pivot")
-  lead = @filler.course.target.budget().lead - position.budget.lead
-  seams = @filler.course.frame.kinds[kind].seams
-  at = seams.partition_point(seam => seam <= lead)
-  shift = code_space * (lead - (if at == 0 { 0 } else { seams[at - 1] }))
-
-  var moves = List<Move>()
-  for member, source in @sources[kind] {
-    past_boundary = Unread { kind, member, start: at + 1, end: source.codes.size }.if_any()
-    unread = Unread { kind, member, start: 0, end: at + 1 }
-    move = @read(from, Parse { position, past_boundary }, unread)
-    codes = Codes { first: move.codes.first + shift, last: move.codes.last + shift }
-    moves.push(Move { ..move, codes, chance: source.weight, begins: (kind, member) })
+fn Tree.readers(self, node: Node, edit memo: Memo) -> List<Reader> {
+  var readers = List<Reader>()
+  for from, parse in node {
+    if parse.unread is some(unread) {
+      readers.push(Reader { from, parse, unread, total: @lexicon.weight(unread) })
+    } else {
+      readers.append(@new_readers(from, parse, edit memo))
+    }
   }
 
-  moves
+  readers
 }
 
-// Reads one code point, which on the head's side is the last of those unread.
-fn Tree.read(self, from: Int, parse: Parse, unread: Unread) -> Move {
-  position = parse.position
-  (at, rest) = match position.side {
-    :head => (unread.end - 1, Unread { ..unread, end: unread.end - 1 }.if_any())
-    :tail => (unread.start, Unread { ..unread, start: unread.start + 1 }.if_any())
+// One for each kind that may come next. The head is read backward.
+fn Tree.new_readers(self, from: Int, parse: Parse, edit memo: Memo) -> List<Reader> {
+  (course, position) = (@filler.course, parse.position)
+  var readers = List<Reader>(), total = 0.0
+  for at, kind in course.frame.kinds {
+    if not course.can_add(position.side, position.latest, at) { continue }
+    stepped = Parse { ..parse, position: course.step(position, at) }
+    if not @filler.reach.can_finish(stepped.position, edit memo) { continue }
+    unread = @lexicon.all_of(at, if position.side is :head { kind.seams.size } else { 0 })
+    readers.push(Reader { from, parse: stepped, unread, total: 0.0 })
+    total += kind.weight
   }
 
-  to = if position.side is :head and position.has_finished_side() and rest is none {
-    tail = Position { ..position, side: :tail, pivot: none, latest: position.pivot }
-    Parse { position: tail, unread: parse.past_boundary }
-  } else {
-    Parse { ..parse, unread: rest }
-  }
-
-  Move { codes: @sources[unread.kind][unread.member].codes[at], from, to }
+  for edit reader in readers { reader.total = total }
+  readers
 }
 
-fn Unread.if_any(self) -> Unread? {
-  if @start < @end { self } else { none }
+// Reads one code point, in which all of `part` agree.
+fn Tree.read(self, reader: Reader, part: Unread, chance: F64) -> Move {
+  (position, rest) = (reader.parse.position, @lexicon.after(part))
+  var to = Parse { position, unread: rest, past_boundary: reader.parse.past_boundary }
+
+  // The head has reached the start of this character, and only a pivot has more to read.
+  if position.side is :head and part.depth == part.first {
+    to = Parse { position, past_boundary: rest else to.past_boundary }
+    if position.has_finished_side() {
+      tail = Position { ..position, side: :tail, pivot: none, latest: position.pivot }
+      to = Parse { position: tail, unread: to.past_boundary }
+    }
+  }
+
+  ends = if rest is none { some((part.kind, @lexicon.member(part))) } else { none }
+  Move { from: reader.from, to, chance, ends }
 }

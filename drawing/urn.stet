@@ -14,7 +14,7 @@ data Node { choice: Int, left: F64 = 1.0, first_child: Size? = none, next_siblin
 data Step { node: Size, chance: F64, others: F64 }
 
 // A wide choice is made in rounds of at most this many options.
-const widest = 32
+internal const widest = 32
 
 internal fn Urn.new() -> Urn { Urn { nodes: [Node { choice: 0 }], steps: [] } }
 

@@ -1,6 +1,8 @@
 // Lists that need texts which a plan seldom or never draws.
 import exacttext { Alphabet, Characters, Target }
+import random
 import ./draws { available_for, list }
+import ./model
 
 const heavy: Size = 1_000_000_000_000_000
 
@@ -70,4 +72,37 @@ test "a text with countless parses is in a list just once" {
 
   alphabet = weighted([("a", heavy), ("aa", heavy), ("b", 1)], may_merge: true)
   expect list(alphabet, target, 201).all(text => text.size == 200 and text.count("b") <= 1)
+}
+
+fn ideograph(at: Int) -> Text {
+  "{Char.of(u32(0x4e00 + at)) else panic("it's an ideograph")}"
+}
+
+test "a list may have every text of a wide table, whose entries overlap and spell each other" {
+  var rng = random.new(each(1..=3))
+  entries = List.filled_by(70, _ => {
+    List.filled_by(Size(rng.between(1, 3)), _ => ideograph(rng.below(40))).join("")
+  })
+
+  target = Target { characters: 2, straddle: each(none, :character(3), :code_point(5)) }
+  rows = entries.flat_map(first => entries.map(second => [first, second]))
+  wanted = Set.of(rows.filter(row => model.meets(row, target)).map(row => row.join("")))
+  alphabet = weighted(entries.map(entry => (entry, Size(1 << rng.below(50)))), may_merge: true)
+  expect Set.of(list(alphabet, target, wanted.size)) == wanted
+  expect available_for(alphabet, target, wanted.size + 1) == wanted.size
+}
+
+test "the entries of a wide table keep their weights, on either side of a boundary and across it" {
+  // The even entries have three quarters of the table's weight, and the first ten a tenth of it.
+  entries = List.filled_by(100, at => ("{ideograph(at)}\u{fe00}", Size(3 - 2 * (at % 2))))
+  alphabet = weighted(entries + [("龍\u{fe00}", heavy)])
+  target = Target { characters: 3, straddle: :code_point(each(7, 10)) }
+  seconds = List.filled_by(1500, seed => list(alphabet, target, 2, seed)[1].char_list())
+  rare = seconds.flat_map(chars => chars.filter(char => char < '\u{4e64}'))
+  expect rare.size == 1500
+  expect 1058 <= rare.count(char => Int(char) % 2 == 0) <= 1192
+  expect 104 <= rare.count(char => char < '\u{4e0a}') <= 196
+  for place in [0, 2, 4] {
+    expect 427 <= seconds.count(chars => chars[place] != '龍') <= 573
+  }
 }
