@@ -21,7 +21,10 @@ pub type Frame {
   pub readonly suffix: ProofOnly<Row>,
 }
   claim @may_be_first.size == @kinds.size and @may_be_last.size == @kinds.size
-  claim @may_follow == @kinds.map(left => @kinds.map(right => left.can_precede(right)))
+  claim @may_follow.size == @kinds.size and every row in @may_follow { row.size == @kinds.size }
+  claim every a, left in @kinds {
+    every b, right in @kinds { @may_follow[a][b] == left.can_precede(right) }
+  }
   claim every kind in @kinds { @alphabet.vouches_for(kind) }
   claim every at, kind in @kinds {
     if @may_be_first[at] { suits_start(kind, @prefix, @alphabet) }

@@ -177,7 +177,7 @@ internal spec fn Course.is_opening(self, position: Position) -> Bool {
 internal spec fn Course.may_touch(self, left: Int, right: Int) -> Bool {
   0 <= left < @frame.kinds.size
     and 0 <= right < @frame.kinds.size
-    and @frame.kinds[left].can_precede(@frame.kinds[right])
+    and @frame.may_follow[left][right]
 }
 
 internal spec fn Course.may_add(self, side: Side, latest: Int, kind: Int) -> Bool {

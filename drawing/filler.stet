@@ -91,7 +91,11 @@ fn Filler.draw_kinds(self, edit memo: Memo, edit rng: Rng) -> List<Int> {
   pivot = position.pivot else return @draw_side(edit position, edit memo, edit rng)
   head = @draw_side(edit position, edit memo, edit rng)
   position = Position { ..position, side: :tail, latest: pivot }
-  row = head.reversed() + [pivot] + @draw_side(edit position, edit memo, edit rng)
+  tail = @draw_side(edit position, edit memo, edit rng)
+
+  // Without this step the search is long, and a caller's release may not finish it.
+  proof sides_add_up(@course, head, pivot, tail)
+  row = head.reversed() + [pivot] + tail
   prove row[..head.size] == head.reversed()
   prove if @course.target.straddle is not none { @course.straddles(row, head.size) }
   row
@@ -185,4 +189,13 @@ proof fn cut_kind_cuts_row(course: Course, kinds: [Int], row: Row) {
   prove every at in 0..kinds.size {
     row.start_of(at + 1) == row.start_of(at) + row.characters[at].size
   }
+}
+
+proof fn sides_add_up(course: Course, head: [Int], pivot: Int, tail: [Int]) {
+  spec row = head.reversed() + [pivot] + tail
+
+  claim course.bytes_in(row)
+    == course.bytes_in(head) + course.bytes_in([pivot]) + course.bytes_in(tail)
+  claim course.code_units_in(row)
+    == course.code_units_in(head) + course.code_units_in([pivot]) + course.code_units_in(tail)
 }
