@@ -49,6 +49,7 @@ fn joined(characters: [Str]) -> Text {
 
   var text = ""
   for at, character in characters {
+    // With `join` in place of this loop, a caller's release doesn't find the proof.
     invariant text.bytes == row_of(characters[..at]).text()
 
     text.add(character)

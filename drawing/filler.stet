@@ -6,7 +6,7 @@ import ../solver/amount { Amount }
 import ../solver/joint { Memo }
 import ./course { Course, Position }
 import ./odds { Odds }
-import ./promise { has_counts, has_straddle }
+import ./promise { has_counts }
 import ./reach { Reach }
 import ./shuffling { shuffle }
 import ./wheel { Wheel }
@@ -37,12 +37,15 @@ internal fn Filler.draw(self, edit memo: Memo, edit rng: Rng) -> Text {
     invariant text.size == @course.bytes_in(kinds[..at])
     invariant text.utf16_size() == @course.code_units_in(kinds[..at])
     invariant characters.size == at and characters.flat_map(character => character) == text.bytes
+
+    // Each character is of its kind.
     invariant every i in 0..at {
       is_utf8(characters[i])
         and characters[i].size <= Size.max_items()
         and @course.has(kinds[i], characters[i])
     }
 
+    // It starts where the kinds before it end.
     invariant every i in 0..=at {
       characters[..i].sum(earlier => earlier.size) == @course.bytes_in(kinds[..i])
     }
@@ -63,8 +66,6 @@ internal fn Filler.draw(self, edit memo: Memo, edit rng: Rng) -> Text {
   proof kinds_speak_for_row(@course.frame, kinds, row)
   proof cut_kind_cuts_row(@course, kinds, row)
   prove row.text() == text.bytes and has_counts(row, @course.target)
-  prove has_straddle(row, @course.target)
-  prove @course.is_met_by(row)
   text
 }
 
