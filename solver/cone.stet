@@ -6,7 +6,7 @@ type Vector = [Int; 4]
 
 // Each wall is a vector whose dot product with every part, and so with every sum, is at least 0.
 // The ribs are the parts along which walls meet, which are enough to span the cone.
-pub type Cone { walls: List<Vector>, ribs: List<Vector> }
+pub type Cone { walls: List<Vector>, ribs: List<Vector>, has_small_walls: Bool = true }
 
 const axes: List<Vector> = [[1, 0, 0, 0], [0, 1, 0, 0], [0, 0, 1, 0], [0, 0, 0, 1]]
 
@@ -33,7 +33,7 @@ fn spanned_by(rays: [Vector]) -> Cone {
     if cone.has_point(ray) { continue }
     widened = cone.ribs + [ray]
     walls = walls_around(widened)
-    cone = Cone { walls, ribs: ribs_among(widened, walls) }
+    cone = Cone { walls, ribs: ribs_among(widened, walls), has_small_walls: walls.all(is_small) }
   }
 
   cone
@@ -76,7 +76,23 @@ fn is_on_walls_of(ray: Vector, other: Vector, walls: [Vector]) -> Bool {
 // This is true of every sum of the parts, and of some other amounts too.
 pub fn Cone.has(self, amount: Amount) -> Bool { @has_point(vector(amount)) }
 
-fn Cone.has_point(self, point: Vector) -> Bool { @walls.all(wall => dot(wall, point) >= 0) }
+// A draw may spend most of its time here, and an i128 is slow in a test's build.
+fn Cone.has_point(self, point: Vector) -> Bool {
+  if not (@has_small_walls and is_small(point)) { return @walls.all(wall => dot(wall, point) >= 0) }
+
+  for wall in @walls {
+    if wall[0] * point[0] + wall[1] * point[1] + wall[2] * point[2] + wall[3] * point[3] < 0 {
+      return false
+    }
+  }
+
+  true
+}
+
+// The dot product of two small vectors fits in an Int.
+fn is_small(entries: Vector) -> Bool {
+  (entries[0].abs() | entries[1].abs() | entries[2].abs() | entries[3].abs()) < 1 << 30
+}
 
 // A cone whose walls have been moved away from zero, each to its floor.
 pub type MovedCone { walls: [Vector], floors: List<i128> }

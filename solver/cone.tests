@@ -37,3 +37,14 @@ test "a part of no size doesn't take the place of the others" {
   part = Amount { characters: 1 }
   expect Cone.around([]).joined(Cone.around([Amount {}, part])).has(part)
 }
+
+test "a wall is in the same place for small amounts and for large ones" {
+  (n, characters) = (each(4, largest_part), each(1, (1 << 29) - 1, 1 << 30, 1 << 35))
+  cone = Cone.around([
+    Amount { bytes: n, code_units: n - 1, characters: 1 },
+    Amount { bytes: 1, code_units: n, characters: 1 },
+  ])
+
+  edge = Amount { bytes: characters, code_units: n * characters, characters }
+  expect cone.has(edge) and not cone.has(edge.minus(Amount { bytes: 1 }))
+}
