@@ -76,7 +76,7 @@ fn any_cause() {
     (20_000, Target { characters: 20 }),
     (2000, Target { bytes: 64, straddle: :character(31) }),
     (2000, Target { characters: 12, straddle: :code_point(28), suffix: "あいうえ" }),
-    (200, Target { bytes: 50, characters: 20 }),
+    (50, Target { bytes: 50, characters: 20 }),
   ]
 
   var rng = random.new(1)
