@@ -1,8 +1,7 @@
 # Notes
 
 ## Open questions
-- **What if I ask for a list of more texts than there are?** The ticket doesn't say, and no list could keep its promises. Here the call fails with `TooFewTexts`, which says how many there are, and leaves the generator alone. It isn't `:impossible`, since rule 7 keeps that for a target that no text meets.
-- **How closely must a list follow the weights, once texts repeat?** The ticket only fixes a list that has no repeat. Here a repeat is dropped, and the weights decide among the texts that are left. So a list that takes most of the likely texts has more rare characters than their weights give.
+None.
 
 ## Rules that always hold
 1. My text begins with my prefix and ends with my suffix, and the two never overlap.
@@ -15,6 +14,10 @@
 8. A refusal leaves my random generator as it was.
 9. A list has exactly as many texts as I asked for, and no two have the same bytes.
 10. Each text in a list keeps every promise that a single text does.
+11. A list of more texts than there are fails with `TooFewTexts`, which says how many there are. `:impossible` is only for a target that no text meets.
+12. A repeat is dropped, and the weights decide among the texts that are left, with no warning.
+13. A seed gives the text or list that it always has, and leaves my generator where it always has. Only a list that's mostly repeats may come out differently after a change, and it still follows the weights.
+14. A program that uses any of the package's calls as README.md shows can be released.
 
 ## Other rules
 - A plan never gives up, however long it takes.
@@ -39,4 +42,4 @@
 - If that many draws in a row from a plan would have no repeat, a list is just those texts, and the generator ends up as it would have.
 - A target that a single draw refuses is refused for a list in the same way, even for a list of none.
 - A list is given whenever there are enough texts, however unlikely the weights make some of them. Two rows of characters with the same bytes are one text.
-- Once a list has dropped more than four repeats for each text that it has, the rest are drawn by weight from the texts that are left. Those aren't shuffled, so the characters that a target forces tend to come last in them, or farthest from the boundary.
+- A list is mostly repeats once it has dropped more than four repeats for each text that it has. The rest are drawn by weight from the texts that are left. Those aren't shuffled, so the characters that a target forces tend to come last in them, or farthest from the boundary.

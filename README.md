@@ -20,7 +20,7 @@ fn main() {
 }
 ```
 
-The same seed gives the same text. demo/main.stet uses the package to catch a bug.
+The same seed gives the same text, in later versions of the package too. demo/main.stet uses the package to catch a bug.
 
 | Call | What it does |
 |-|-|
@@ -36,9 +36,13 @@ The same seed gives the same text. demo/main.stet uses the package to catch a bu
 
 **A rule** is `:never_touch(a, b)`, or `:never_before(a, b)` for one order only. `:never_first(a)` and `:never_last(a)` bar a character from one end of what's drawn, and it keeps its weight elsewhere. A range in a rule matches the code point that does the touching, or is at that end, even in a cluster. A cluster matches that whole character.
 
-**Neighbors that would merge** are kept apart without a rule: a letter and an accent, CR and LF, two halves of a flag, and so on. So if each of your clusters is one grapheme, `characters` is Unicode's count of graphemes. To get accented letters, supply them as clusters. Or pass `may_merge: true`, and every code point from a range counts as a character, whatever it touches.
+**Neighbors that would merge** are kept apart without a rule: a letter and an accent, CR and LF, two halves of a flag, and so on. So if each of your clusters is one grapheme, `characters` is the count of graphemes in Unicode 17.0. A program that goes by another version may count some texts differently.
+
+**So a range's marks, such as Thai vowels, never follow a letter,** and may begin a text. To get letters with marks or accents, supply them as clusters. Or pass `may_merge: true`, and every code point from a range counts as a character, whatever it touches.
 
 **A cluster may be several graphemes**, such as "ch" or "...". Unless neighbors may merge, the text reads back, from the left and longest first, as it was made. To ensure that, a character that starts such a cluster is never followed by its next code point. So with "." and "..." supplied, ".." isn't drawn, and a target that only ".." meets is impossible.
+
+**That guard on spelling comes before the weights,** with no warning. With 1 to 9 and the clusters "10" to "99", a single digit can only come last, however much it weighs.
 
 **Weights come second to the target.** Characters are drawn by weight among those that let the text finish on target, and are then shuffled. The shuffle only swaps two characters if the rules allow it. So if two scripts may not touch, the one that a target forces stays bunched at the end.
 
@@ -76,7 +80,7 @@ addresses = exacttext.draw_distinct(letters, target, 1000, edit rng)
 
 - **Two texts are the same only if their bytes are,** so "a" and "A" are different.
 - **The list is in the order drawn,** and the same seed gives the same list. If that many draws from a plan would have no repeat, the list is just those texts, and the generator ends up as it would have.
-- **A repeat is dropped.** So a list that takes most of the likely texts has more rare characters than their weights give. It may have every text that there is, however unlikely some are.
+- **A repeat is dropped.** So a list that takes most of the likely texts has more rare characters than their weights give, with no warning. It may have every text that there is, however unlikely some are. A list that's mostly repeats is the one thing that a seed may give differently in a later version.
 - **If there aren't enough texts,** it fails with `TooFewTexts { available }`, which says how many there are. Above, that's 456,976. A target that `draw` refuses is refused in the same way, even for a list of none.
 
 ## How fast it is
@@ -84,11 +88,30 @@ With four scripts, 25 emoji clusters, three counts and a straddle, a plan takes 
 
 Fixed parts take about 0.1 µs for each character to plan for, and more with many rules or clusters. If the suffix could be across the boundary and there's no count of bytes, a plan takes a few times as long and a draw up to twice as long. With 50,000 places for the boundary, such a plan took up to 0.2 s.
 
-A list of 100,000 texts of 20 characters takes 0.2 s, and 5 million take 9 s. Finding that there are too few texts usually takes under a second, since they're counted and not listed. A list is slower if most draws are repeats. All 456,976 texts of four letters take 4 s, and all of Unicode's 1.1 million code points take 80 s. If one letter outweighs the rest by a trillion to one, 100,000 texts of 20 characters take 0.6 s, and of 255 characters 4 s and 370 MB.
+These times are for a built program. Under `stet test`, a list may take up to four times as long.
 
-A plan never gives up, however long it takes. Plans are slow if there are several counts, and many sizes of character in which *every* character is restricted by a rule, each size differently. The time then grows exponentially. Forbidding each of 10 clusters to touch itself takes 1 or 2 s, 13 take half a minute, and 25 are out of reach. Five rules between scripts and emoji can take 8 s. Even without rules, large clusters of many sizes are slow: 50 letters with up to 100 accents each take 6 to 12 s.
+| A list of | Takes |
+|-|-|
+| 100,000 texts of 20 letters | 0.2 s, and 9 s for 5 million |
+| 100,000 texts of 64 bytes, from 1,000 words | 2 s |
+| 100,000 texts of 20 characters, from 305 that may not come twice in a row | 1 s |
+| 100,000 texts of 3 characters, from letters and a table of 20,000 ideographs | 1.5 s |
+| 1,000 texts of 20 characters that have to be mostly emoji clusters, with a straddle | 0.7 s, and 20 s for 100,000 |
 
-Rules also slow a draw that has a straddle and is mostly emoji clusters. It can then take 0.5 s for 60 characters, and 15 s for 100,000.
+A list's draws share what they work out about a straddle, in up to about 100 MB. So with that last target, a list is much quicker than as many draws from a plan.
+
+### What's slow
+A plan never gives up, however long it takes.
+
+- **Plans in which *every* character of many sizes is restricted by a rule,** each size differently. The time grows exponentially. With several counts, forbidding each of 10 clusters to touch itself takes 1 or 2 s, 13 take half a minute, and 25 are out of reach. Five rules between scripts and emoji can take 8 s.
+- **One count and a straddle are enough for that.** With a to z and 14 emoji that may not touch themselves, a plan for 60 characters and `:code_point(255)` takes 90 s or more.
+- **Large clusters of many sizes,** even without rules. A plan for 50 letters with up to 100 accents each takes 6 to 12 s. One huge cluster is no trouble: a draw with a straddle from "a" and an "e" with 30,000 accents takes 0.4 s.
+- **Thousands of characters that each have rules of their own.** A plan's memory grows with the square of their number. For 5,000 that may not come twice in a row, it takes 1 s and 2 GB.
+- **A target that's far from what the weights give, with thousands of words.** Asking for 20 characters in 50 bytes can take 10 ms for each text.
+- **Rules and a straddle, in a text that's mostly emoji clusters.** A draw has taken 0.5 s for 60 characters, and 15 s for 100,000.
+- **Finding that there are too few texts,** though it usually takes under a second. Asking for 2^56 texts of ten letters takes 30 s and 1 GB, and for two texts of 16 MB from "x" alone, 30 s. With ".", ".." and "..." that may merge, asking for two texts of 2,000 characters in 4,000 bytes takes 15 s.
+- **A list that's mostly repeats.** All 456,976 texts of four letters take 5 s, and all of Unicode's 1.1 million code points take 20 s. If one letter outweighs the rest by a trillion to one, 100,000 texts of 20 characters take 1 s, and of 255 characters 6 s and 380 MB. If two letters outweigh 305 characters that may not come twice in a row, 100,000 texts of 20 take 25 s.
+- **Such a list of long texts with a straddle.** Take flags, Arabic, a few emoji clusters and "x" at weight 10^9. With 4,096 bytes and a character across byte 4,000, a list of 1,000 takes 40 s.
 
 ## What's proved
 These hold for every text that `exacttext.draw` or `plan.draw` returns, and for each text in a list from `draw_distinct`. Those marked † rest in part on a check that's made as the package runs, which the next section describes. In a list that's mostly repeats, so do the sources and the count of characters.
@@ -131,7 +154,8 @@ If the package had a bug in one of these, you'd get a panic and not a wrong text
 - Unless neighbors may merge, the text reads back, from the left and longest first, as it was made. That includes the guard on spelling at each join.
 - Characters follow their weights, even those that are barred from an end, and even if the boundary is in the suffix. For short texts, each mixture's share of the draws is compared with its exact chance.
 - Where no rule is in the way, the characters that a target forces are spread through the text, or through one side of a straddle.
-- A seed gives the text that it gave before there were fixed parts.
+- A seed gives the text or list that it gave in earlier versions, unless the list is mostly repeats.
+- A program that makes any of the calls can be released. A script releases four, and checks that no proof takes a long search, since a caller's release has to find each one again.
 - `Alphabet.new` refuses the mistakes that are listed above, and nothing else.
 
-The tests compare the package with a model that lists every short text, with and without fixed parts, and ask for a list of them all and of one more. They also ask for the sizes of long texts that are known to exist, draw 16 MB from all of Unicode, and draw a million characters with fixed parts of 100 KB.
+The tests compare the package with a model that lists every short text, with and without fixed parts, and ask for a list of them all and of one more. They also ask for the sizes of long texts that are known to exist, draw 16 MB from all of Unicode, and draw a million characters with fixed parts of 100 KB. Scripts time long lists from words, many rules, large tables and emoji with a straddle.

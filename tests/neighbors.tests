@@ -1,6 +1,7 @@
 import exacttext { Alphabet, Characters, Plan, Rule, Target }
 import random
-import ./draws { texts }
+import unicode
+import ./draws { draws, texts }
 
 const letters = Characters.range('a', 'c')
 
@@ -86,3 +87,15 @@ test "a character that nothing may follow comes last if the target needs it" {
   expect exacttext.draw(alphabet, Target { bytes: 3003, characters: 3001 }, edit rng)
     == "a".repeat(3000) + "。"
 }
+
+// README.md names the version.
+expect unicode.version == "17.0.0"
+
+test "a range's marks never follow a letter, and may begin a text" {
+  thai = Alphabet.new([(:range('\u{e01}', '\u{e3a}'), 1)])
+  drawn = draws(thai, Target { characters: 5 }, 300).map(text => text.char_list())
+  expect drawn.any(chars => is_thai_mark(chars[0]))
+  expect drawn.all(chars => not chars[1..].any(is_thai_mark))
+}
+
+fn is_thai_mark(char: Char) -> Bool { char is '\u{e31}' | '\u{e33}'..='\u{e3a}' }

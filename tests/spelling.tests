@@ -119,3 +119,12 @@ test "a text reads back as the characters that were drawn" (word: Word, cut: Cut
   expect Set.of(draws(alphabet, Target { characters: 2 }, 2000))
     == Set.of(pairs.map(row => row.join("")))
 }
+
+test "the guard on spelling comes before the weights" {
+  var sources: List<(Characters, Size)> = [(:range('1', '9'), 9000)]
+  for number in 10..=99 { sources.push((:cluster("{number}"), 1)) }
+
+  // Only the last of the ten characters can be a single digit.
+  drawn = draws(Alphabet.new(sources), Target { characters: 10 }, 100)
+  expect drawn.all(text => text.size >= 19) and drawn.any(text => text.size == 19)
+}
