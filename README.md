@@ -40,11 +40,11 @@ The same seed gives the same text, in later versions of the package too. demo/ma
 
 **So a range's marks, such as Thai vowels, never follow a letter,** and may begin a text. To get letters with marks or accents, supply them as clusters. Or pass `may_merge: true`, and every code point from a range counts as a character, whatever it touches.
 
-**A cluster may be several graphemes**, such as "ch" or "...". Unless neighbors may merge, the text reads back, from the left and longest first, as it was made. To ensure that, a character that starts such a cluster is never followed by its next code point. So with "." and "..." supplied, ".." isn't drawn, and a target that only ".." meets is impossible.
+**A cluster may be several graphemes**, such as "ch" or "...". Unless neighbors may merge, the text reads back, from the left and longest first, as it was made. To ensure that, a character that starts such a cluster is never followed by its next code point. So with "." and "..." supplied, ".." isn't drawn, and a target that only ".." meets is impossible. A cluster's letters may still appear if they begin inside another character, so "xc", "h" and "ch" can give "xch".
 
 **That guard on spelling comes before the weights,** with no warning. With 1 to 9 and the clusters "10" to "99", a single digit can only come last, however much it weighs.
 
-**Weights come second to the target.** Characters are drawn by weight among those that let the text finish on target, and are then shuffled. The shuffle only swaps two characters if the rules allow it. So if two scripts may not touch, the one that a target forces stays bunched at the end.
+**Weights come second to the target.** Characters are drawn by weight among those that let the text finish on target, and are then shuffled, so valid texts aren't all equally likely. The shuffle only swaps two characters if the rules allow it. So if two scripts may not touch, the one that a target forces stays bunched at the end.
 
 ## How a text begins and ends
 A target may have a `prefix` and a `suffix`. Each is any text, and needn't come from the alphabet. The result is the prefix, then the drawn characters, if there's room for any, and then the suffix.
@@ -62,11 +62,11 @@ var rng = random.new(1)
 address = exacttext.draw(alphabet, target, edit rng)
 ```
 
-- **Every count is of the whole text,** and a target still needs one. A fixed part is counted from its left. The longest run of its whole graphemes that spells a cluster of weight above 0 is one character, and otherwise one grapheme is.
+- **Every count is of the whole text,** and a target still needs one. A fixed part is counted by itself, from its left, even if neighbors may merge. The longest run of its whole graphemes that spells a cluster of weight above 0 is one character, and otherwise one grapheme is.
 - **A boundary is counted from the whole text's first byte.** The character across it may be a fixed one, even if the target has no count of bytes.
-- **Your rules on neighbors cover the whole text:** each join, the prefix meeting the suffix, and the inside of a fixed part. **So a fixed part that breaks a rule makes the target impossible,** as the prefix "../" would with the alphabet above.
+- **Your rules on neighbors cover the whole text:** each join, the prefix meeting the suffix, and the inside of a fixed part, though not the inside of one character. **So a fixed part that breaks a rule makes the target impossible,** as the prefix "../" would with the alphabet above.
 - **`never_first` and `never_last` apply to the drawn characters only.** A lone one is both first and last, and if nothing is drawn they're met.
-- **Unless neighbors may merge, nothing merges across a join, and no cluster is spelled across one.** With `&amp;` supplied, `p` never follows the prefix `&am`. That guard doesn't apply inside a fixed part, so supplying "..." doesn't rule out the prefix "../".
+- **Unless neighbors may merge, nothing merges across a join, and no cluster is spelled across one.** With `&amp;` supplied, `p` never follows the prefix `&am`. With "." and "..." supplied, a drawn "." never comes before the suffix ".txt". That guard doesn't apply inside a fixed part, so supplying "..." doesn't rule out the prefix "../".
 
 ## A list of different texts
 Short texts repeat, so use `draw_distinct` to fill a column that has to be unique.
@@ -80,7 +80,8 @@ addresses = exacttext.draw_distinct(letters, target, 1000, edit rng)
 
 - **Two texts are the same only if their bytes are,** so "a" and "A" are different.
 - **The list is in the order drawn,** and the same seed gives the same list. If that many draws from a plan would have no repeat, the list is just those texts, and the generator ends up as it would have.
-- **A repeat is dropped.** So a list that takes most of the likely texts has more rare characters than their weights give, with no warning. It may have every text that there is, however unlikely some are. A list that's mostly repeats is the one thing that a seed may give differently in a later version.
+- **A repeat is dropped.** So a list that takes most of the likely texts has more rare characters than their weights give, with no warning. It may have every text that there is, however unlikely some are.
+- **A list is mostly repeats** once it has dropped more than four for each text that it has. The rest of its texts aren't shuffled, so the characters that a target forces tend to come last in them, or farthest from the boundary. Such a list is the one thing that a seed may give differently in a later version.
 - **If there aren't enough texts,** it fails with `TooFewTexts { available }`, which says how many there are. Above, that's 456,976. A target that `draw` refuses is refused in the same way, even for a list of none.
 
 ## How fast it is

@@ -114,7 +114,7 @@ test "a text reads back as the characters that were drawn" (word: Word, cut: Cut
     expect count_characters(text, characters) == 5
   }
 
-  // Nothing more is kept apart than NOTES.md says.
+  // Nothing more is kept apart than README.md says.
   pairs = Model { characters, forbidden: [], may_merge: false }.rows(2).filter(row => row.size == 2)
   expect Set.of(draws(alphabet, Target { characters: 2 }, 2000))
     == Set.of(pairs.map(row => row.join("")))
