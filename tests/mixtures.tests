@@ -1,5 +1,5 @@
-// Compares how often each mixture is drawn with its exact chance under the rules in NOTES.md. A
-// mixture is a text's characters in sorted order, so shuffling doesn't change it.
+// Compares how often each mixture is drawn with its exact chance under the rules in README.md and
+// NOTES.md. A mixture is a text's characters in sorted order, so shuffling doesn't change it.
 import exacttext { Alphabet, Characters, Rule, Target }
 import ./draws { draws }
 import ./model { Model }
