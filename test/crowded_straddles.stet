@@ -2,19 +2,20 @@
 // solver is asked about each. A list of them still has to be quick.
 import exacttext { Alphabet, Characters, Target }
 import random { Rng }
+import ./support/checks { check }
 import ./support/samples { Sources }
 import ./support/timed
 
 fn check_sizes(name: Str, texts: [Text], target: Target) {
   some(:code_point(cut)) = target.straddle else panic("these targets cut a code point")
-  timed.check(name, texts.all(text => {
+  check(name, texts.all(text => {
     target.bytes == text.size
       and target.code_units == text.utf16_size()
       and text.bytes[..cut].utf8() is none
   }))
 }
 
-const emoji = "❤️ 1️⃣ ☝🏽 👍🏽 🇯🇵 👩‍💻 🐈‍⬛ 👩‍⚕️ 👩🏽‍💻 🏳️‍🌈 👨‍👩‍👧 👨‍👩‍👧‍👦 👩‍❤️‍👨 क्षि . ..."
+const menu = "❤️ 1️⃣ ☝🏽 👍🏽 🇯🇵 👩‍💻 🐈‍⬛ 👩‍⚕️ 👩🏽‍💻 🏳️‍🌈 👨‍👩‍👧 👨‍👩‍👧‍👦 👩‍❤️‍👨 क्षि . ..."
 
 // Each has code points that merge with some neighbors: flags, Arabic, Devanagari, Thai and jamo.
 const blocks: List<Characters> = [
@@ -27,7 +28,7 @@ const blocks: List<Characters> = [
 
 // The target has the sizes of a text that's drawn with the larger clusters made far likelier.
 fn some_crowded_list(name: Str, edit rng: Rng) {
-  clusters = rng.sample(emoji.words().map(word => "{word}"), Size(rng.between(5, 9)))
+  clusters = rng.sample(menu.words().map(word => "{word}"), Size(rng.between(5, 9)))
   ranges: Sources = rng.sample(blocks, 2).map(block => (block, Size(1)))
   lopsided = ranges + clusters.map(text => (Characters.cluster(text), Size(text.size.pow(2))))
   characters = Size(rng.between(10, 60))

@@ -2,10 +2,8 @@
 import exacttext { Alphabet, Characters, Target }
 import random
 import unicode
-
-const emoji = "❤️ 1️⃣ ☝🏽 👍🏽 🇯🇵 👩‍💻 🐈‍⬛ 👩‍⚕️ 👩🏽‍💻 👩🏽‍⚕️ 🏳️‍🌈 ⛹️‍♀️ 👨‍👩‍👧 👨‍👩‍👧‍👦 👩‍❤️‍👨 👩🏽‍❤️‍💋‍👨🏿 👩🏽‍🤝‍👨🏿"
-
-data Missed { bytes: Int }
+import ./support/checks { check }
+import ./support/samples
 
 fn main() {
   var sources: List<(Characters, Size)> = [
@@ -14,7 +12,7 @@ fn main() {
     (:range('\u{0}', '\u{10ffff}'), 20),
   ]
 
-  for cluster in emoji.words() { sources.push((:cluster(cluster), 1)) }
+  for cluster in samples.emoji.words() { sources.push((:cluster(cluster), 1)) }
   alphabet = Alphabet.new(sources, [:never_touch(:cluster(" "), :cluster(" "))])
 
   var rng = random.new(1)
@@ -23,10 +21,8 @@ fn main() {
     target = Target { bytes, code_units, characters, straddle: :code_point(boundary) }
     text = exacttext.draw(alphabet, target, edit rng)
     sizes = (text.size, text.utf16_size(), unicode.grapheme_count(text))
-    if sizes != (bytes, code_units, characters)
-        or text.is_boundary(boundary)
-        or text.contains("  ") {
-      fail Missed { bytes }
-    }
+    check("sizes of {bytes} bytes", sizes == (bytes, code_units, characters))
+    check("straddle of {bytes} bytes", not text.is_boundary(boundary))
+    check("spaces in {bytes} bytes", not text.contains("  "))
   }
 }

@@ -2,9 +2,8 @@
 // be at any of 50,000 places in the suffix, and only one of them can be reached.
 import exacttext { Alphabet, Characters, Target }
 import random
-
-data Missed { bytes: Int }
-data TooSlow { seconds: Int }
+import ./support/checks { check }
+import ./support/timed
 
 fn main() {
   space = Characters.cluster(" ")
@@ -19,15 +18,9 @@ fn main() {
   }
 
   var rng = random.new(1)
-  start = Clock.monotonic()
-  text = exacttext.draw(alphabet, target, edit rng)
-  taken = Clock.monotonic() - start
-  if taken > 10s { fail TooSlow { seconds: taken.seconds() } }
-
+  text = timed.run("long fixed parts", 10s, () => exacttext.draw(alphabet, target, edit rng))
   drawn = text.trim_prefix(fixed).trim_suffix(fixed)
-  if (text.size, drawn.size) != (1_100_000, 900_000)
-      or drawn.trim() != drawn
-      or text.is_boundary(1_050_001) {
-    fail Missed { bytes: text.size }
-  }
+  check("sizes", (text.size, drawn.size) == (1_100_000, 900_000))
+  check("ends", drawn.trim() == drawn)
+  check("straddle", not text.is_boundary(1_050_001))
 }

@@ -2,13 +2,14 @@
 // has to be quick.
 import exacttext { Alphabet, Characters, Plan, Rule, Target }
 import random { Rng }
+import ./support/checks { check }
 import ./support/samples { Sources }
 import ./support/timed
 
 fn words() {
   sources = samples.letters_and_words(1000)
   texts = timed.list("words", 10s, 100_000, Target { bytes: 64 }, () => Alphabet.new(sources))
-  timed.check("words", texts.all(text => text.size == 64 and text.bytes.all(b => b is 'a'..='z')))
+  check("words", texts.all(text => text.size == 64 and text.bytes.all(b => b is 'a'..='z')))
 
   var rng = random.new(1)
   _ = timed.run("single words", 10s, () => {
@@ -31,7 +32,7 @@ fn never_doubled(may_merge: Bool) {
     samples.never_doubled(samples.four_scripts, may_merge)
   })
 
-  timed.check("never doubled", texts.all(text => text.char_count() == 20 and has_no_double(text)))
+  check("never doubled", texts.all(text => text.char_count() == 20 and has_no_double(text)))
 }
 
 // The ways in which an alphabet comes to have many kinds.

@@ -3,16 +3,14 @@
 // the solver were asked about them at every step.
 import exacttext { Alphabet, Characters, Target }
 import random
-
-const emoji = "❤️ 1️⃣ ☝🏽 👍🏽 🇯🇵 👩‍💻 🐈‍⬛ 👩‍⚕️ 👩🏽‍💻 👩🏽‍⚕️ 🏳️‍🌈 ⛹️‍♀️ 👨‍👩‍👧 👨‍👩‍👧‍👦 👩‍❤️‍👨 👩🏽‍❤️‍💋‍👨🏿 👩🏽‍🤝‍👨🏿"
-
-data TooSlow { seconds: Int }
+import ./support/samples
+import ./support/timed
 
 fn main() {
   (latin, cyrillic) = (Characters.range('a', 'z'), Characters.range('а', 'я'))
   (han, pictures) = (Characters.range('一', '龥'), Characters.range('\u{1f300}', '\u{1faff}'))
   var sources = [latin, cyrillic, han, pictures].map(range => (range, Size(5)))
-  for cluster in emoji.words() { sources.push((:cluster(cluster), 1)) }
+  for cluster in samples.emoji.words() { sources.push((:cluster(cluster), 1)) }
   alphabet = Alphabet.new(sources, [:never_touch(pictures, han), :never_touch(pictures, latin)])
 
   target = Target {
@@ -23,8 +21,5 @@ fn main() {
   }
 
   var rng = random.new(1)
-  start = Clock.monotonic()
-  _ = exacttext.draw(alphabet, target, edit rng)
-  taken = Clock.monotonic() - start
-  if taken > 60s { fail TooSlow { seconds: taken.seconds() } }
+  _ = timed.run("tight rules", 60s, () => exacttext.draw(alphabet, target, edit rng))
 }

@@ -6,6 +6,9 @@ pub type Sources = List<(Characters, Size)>
 
 pub fn char(code: Int) -> Char { Char.of(u32(code)) else panic("it isn't a surrogate") }
 
+// Emoji clusters of many sizes, with spaces between them.
+pub const emoji = "❤️ 1️⃣ ☝🏽 👍🏽 🇯🇵 👩‍💻 🐈‍⬛ 👩‍⚕️ 👩🏽‍💻 👩🏽‍⚕️ 🏳️‍🌈 ⛹️‍♀️ 👨‍👩‍👧 👨‍👩‍👧‍👦 👩‍❤️‍👨 👩🏽‍❤️‍💋‍👨🏿 👩🏽‍🤝‍👨🏿"
+
 // The letters a to z, and words of 3 to 10 random letters.
 pub fn letters_and_words(count: Size) -> Sources {
   var rng = random.new(1), sources: Sources = [(:range('a', 'z'), 1)]

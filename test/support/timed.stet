@@ -1,25 +1,20 @@
 // Holds a call to a time limit. It counts CPU time, since scripts run side by side.
-import exacttext { Alphabet, Target, draw_distinct }
-import random
+import exacttext { Alphabet, Target }
 import unix { Process }
+import ./checks
 
 data TooSlow { name: Text, took: Duration }
-data Missed { name: Text }
 
-pub fn check(name: Str, is_right: Bool) {
-  if not is_right { fail Missed { name } }
-}
-
-pub fn run<E>(name: Str, limit: Duration, work: fn() -> List<Text> fails E) -> List<Text> {
+pub fn run<T, E>(name: Str, limit: Duration, work: fn() -> T fails E) -> T {
   start = Process.read_clock(:thread)
-  texts = work()
+  answer = work()
   took = Duration.from_ms((Process.read_clock(:thread) - start) / 1_000_000)
   Console.print("{name}: {took}")
   if took > limit { fail TooSlow { name, took } }
-  texts
+  answer
 }
 
-// The time includes making the alphabet.
+// The time includes making the alphabet, and checking that the texts differ.
 pub fn list<E>(
   name: Str,
   limit: Duration,
@@ -27,8 +22,5 @@ pub fn list<E>(
   target: Target,
   alphabet: fn() -> Alphabet fails E,
 ) -> List<Text> {
-  var rng = random.new(1)
-  texts = run(name, limit, () => draw_distinct(alphabet(), target, count, edit rng))
-  check(name, texts.size == count and Set.of(texts).size == count)
-  texts
+  run(name, limit, () => checks.list(name, count, target, alphabet()))
 }
