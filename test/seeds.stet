@@ -6,17 +6,8 @@ import random { Rng }
 import sha256
 import ./support/samples { Sources }
 
-const expected: List<Text> = [
-  "b31b8384f9b095ae",
-  "ee472eb8e39b3acf",
-  "538a844c5c86a433",
-  "538a844c5c86a433",
-  "71ae7c62fd8e4f79",
-  "d0af24201d93afd8",
-  "c4a837053ed8e7a1",
-]
-
-data Changed { digests: List<Text> }
+// The name of each case that changed, and its new digest.
+data Changed { cases: List<Text> }
 
 fn digest_of(lines: [Text]) -> Text { codec.hex(sha256.sha256(lines.join("\n").bytes))[..16] }
 
@@ -62,20 +53,33 @@ fn replay_awkward_plan(edit rng: Rng) -> List<Text> {
   List.filled_by(5, _ => plan.draw(edit rng))
 }
 
+fn replay_awkward_plans() -> Text {
+  var rng = random.new(1), texts = List<Text>()
+  for _ in 0..1000 { texts.append(replay_awkward_plan(edit rng)) }
+  digest_of(texts)
+}
+
 fn main() {
   words = Alphabet.new(samples.letters_and_words(1000))
-  var rng = random.new(1), awkward = List<Text>()
-  for _ in 0..1000 { awkward.append(replay_awkward_plan(edit rng)) }
+  never_doubled = samples.never_doubled(samples.four_scripts)
+  merging = samples.never_doubled(samples.four_scripts, may_merge: true)
+  ideographs = Alphabet.new(samples.letters_and_ideographs())
+  flags = Alphabet.new(samples.flags_arabic_and_emoji())
 
-  digests = [
-    replay(words, Target { bytes: 64 }),
-    replay(words, Target { characters: 1 }),
-    replay(samples.never_doubled(samples.four_scripts), Target { characters: 20 }),
-    replay(samples.never_doubled(samples.four_scripts, may_merge: true), Target { characters: 20 }),
-    replay(Alphabet.new(samples.letters_and_ideographs()), Target { characters: 3 }),
-    replay(Alphabet.new(samples.flags_arabic_and_emoji()), samples.crowded_target()),
-    digest_of(awkward),
+  cases: List<(Str, Str, Text)> = [
+    ("words", "b31b8384f9b095ae", replay(words, Target { bytes: 64 })),
+    ("single words", "ee472eb8e39b3acf", replay(words, Target { characters: 1 })),
+    ("never doubled", "538a844c5c86a433", replay(never_doubled, Target { characters: 20 })),
+    ("never doubled, may merge", "538a844c5c86a433", replay(merging, Target { characters: 20 })),
+    ("ideographs", "71ae7c62fd8e4f79", replay(ideographs, Target { characters: 3 })),
+    ("flags, Arabic and emoji", "d0af24201d93afd8", replay(flags, samples.crowded_target())),
+    ("awkward plans", "c4a837053ed8e7a1", replay_awkward_plans()),
   ]
 
-  if digests != expected { fail Changed { digests } }
+  var changed = List<Text>()
+  for (name, pinned, digest) in cases {
+    if digest != pinned { changed.push("{name}: {digest}") }
+  }
+
+  if not changed.is_empty() { fail Changed { cases: changed } }
 }
