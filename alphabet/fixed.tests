@@ -1,17 +1,13 @@
-import ./characters { Characters }
-
-fn supplying(words: [Text], may_merge: Bool = false) -> Alphabet {
-  Alphabet.new(words.map(word => (Characters.cluster(word), Size(1))), [], may_merge)
-}
+import ../test/support/supplied { clusters }
 
 test "a fixed part is read from the left, and longest first" {
-  alphabet = supplying(["ab", "abc", "bcd", "cd"], may_merge: each(false, true))
+  alphabet = Alphabet.new(clusters(["ab", "abc", "bcd", "cd"]), may_merge: each(false, true))
   (text, read_as) = each(("", ""), ("abcd", "abc|d"), ("aabd", "a|ab|d"), ("bcdab", "bcd|ab"))
   expect characters_in(text, alphabet).join("|") == read_as
 }
 
 test "a grapheme is never split, even to spell a cluster" {
-  alphabet = supplying(["ab", "abc", "e", "🇯🇵🇯"], may_merge: each(false, true))
+  alphabet = Alphabet.new(clusters(["ab", "abc", "e", "🇯🇵🇯"]), may_merge: each(false, true))
   expect characters_in("abc\u{301}e\u{301}\r\n", alphabet).join("|") == "ab|c\u{301}|e\u{301}|\r\n"
   expect characters_in("🇯🇵🇯🇵🇯", alphabet).join("|") == "🇯🇵|🇯🇵🇯"
 }

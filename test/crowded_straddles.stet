@@ -3,7 +3,8 @@
 import exacttext { Alphabet, Characters, Target }
 import random { Rng }
 import ./support/checks { check }
-import ./support/samples { Sources }
+import ./support/samples
+import ./support/supplied { Sources, clusters, weighted }
 import ./support/timed
 
 fn check_sizes(name: Str, texts: [Text], target: Target) {
@@ -28,9 +29,9 @@ const blocks: List<Characters> = [
 
 // The target has the sizes of a text that's drawn with the larger clusters made far likelier.
 fn some_crowded_list(name: Str, edit rng: Rng) {
-  clusters = rng.sample(menu.words().map(word => "{word}"), Size(rng.between(5, 9)))
+  texts = rng.sample(menu.words().map(word => "{word}"), Size(rng.between(5, 9)))
   ranges: Sources = rng.sample(blocks, 2).map(block => (block, Size(1)))
-  lopsided = ranges + clusters.map(text => (Characters.cluster(text), Size(text.size.pow(2))))
+  lopsided = ranges + weighted(texts.map(text => (text, Size(text.size.pow(2)))))
   characters = Size(rng.between(10, 60))
   known = exacttext.draw(Alphabet.new(lopsided), Target { characters }, edit rng)
 
@@ -39,7 +40,7 @@ fn some_crowded_list(name: Str, edit rng: Rng) {
   (bytes, code_units) = (known.size, known.utf16_size())
   target = Target { bytes, code_units, characters, straddle: :code_point(cut) }
 
-  even = ranges + clusters.map(text => (Characters.cluster(text), Size(1)))
+  even = ranges + clusters(texts)
   check_sizes(name, timed.list(name, 5s, 5000, target, () => Alphabet.new(even)), target)
 }
 

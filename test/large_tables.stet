@@ -3,7 +3,8 @@
 import exacttext { Alphabet, Characters, Target }
 import random { Rng }
 import ./support/checks { check }
-import ./support/samples { Sources }
+import ./support/samples
+import ./support/supplied { Sources }
 import ./support/timed
 
 fn ideographs() -> Alphabet { Alphabet.new(samples.letters_and_ideographs()) }

@@ -3,7 +3,8 @@
 import exacttext { Alphabet, Characters, Plan, Rule, Target }
 import random { Rng }
 import ./support/checks { check }
-import ./support/samples { Sources }
+import ./support/samples
+import ./support/supplied { Sources, clusters }
 import ./support/timed
 
 fn words() {
@@ -67,7 +68,7 @@ fn some_words_with_stems(edit rng: Rng) -> Sources {
     words.push(stem + ending.join(""))
   }
 
-  words.map(word => (Characters.cluster(word), Size(1)))
+  clusters(words)
 }
 
 // Whatever the cause, the kinds are paid for once, and not for each text. A tighter target leads a

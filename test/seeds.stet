@@ -4,7 +4,8 @@ import codec
 import exacttext { Alphabet, Characters, Plan, Rule, Target, draw_distinct }
 import random { Rng }
 import sha256
-import ./support/samples { Sources }
+import ./support/samples
+import ./support/supplied { Sources }
 
 // The name of each case that changed, and its new digest.
 data Changed { cases: List<Text> }

@@ -1,11 +1,8 @@
 // Targets with a prefix or a suffix.
 import exacttext { Alphabet, Characters, Plan, Rule, Straddle, Target }
 import random
+import ../test/support/supplied { clusters }
 import ./draws { draws, texts }
-
-fn clusters(words: [Text]) -> List<(Characters, Size)> {
-  words.map(word => (Characters.cluster(word), Size(1)))
-}
 
 test "an address has its exact sizes, and no stray dot" {
   dot = Characters.cluster(".")

@@ -1,23 +1,20 @@
 // Lists that need texts which a plan seldom or never draws.
-import exacttext { Alphabet, Characters, Target }
+import exacttext { Alphabet, Target }
 import random
+import ../test/support/supplied { clusters, weighted }
 import ./draws { available_for, list }
 import ./model
 
 const heavy: Size = 1_000_000_000_000_000
 
-fn weighted(sources: [(Text, Size)], may_merge: Bool = false) -> Alphabet {
-  Alphabet.new(sources.map(((text, weight)) => (Characters.cluster(text), weight)), [], may_merge)
-}
-
 test "a list gets a text that's too unlikely for a plan ever to draw" {
-  alphabet = weighted([("a", 1 << 56), ("b", 1)])
+  alphabet = Alphabet.new(weighted([("a", 1 << 56), ("b", 1)]))
   expect list(alphabet, Target { characters: 1 }, 2) == ["a", "b"]
   _ = list(alphabet, Target { characters: 12 }, 4096)
 }
 
 test "a list has no more rare characters than it needs, and they fall anywhere" {
-  alphabet = weighted([("a", heavy), ("b", 1)])
+  alphabet = Alphabet.new(weighted([("a", heavy), ("b", 1)]))
   texts = list(alphabet, Target { characters: 20 }, 1 + 20 + 190)
   expect texts.map(text => text.count("b")) == [0] + List.filled(20, 1) + List.filled(190, 2)
 
@@ -48,19 +45,19 @@ test "rare characters keep their weights among themselves" {
 }
 
 test "a rare letter stays rare, though a common cluster begins with it" {
-  alphabet = weighted([("e\u{301}", heavy), ("e", 1), ("x", 1_000_000)])
+  alphabet = Alphabet.new(weighted([("e\u{301}", heavy), ("e", 1), ("x", 1_000_000)]))
   expect list(alphabet, Target { characters: 6 }, 7)
     .all(text => text.count("e") == text.count("\u{301}"))
 }
 
 test "a rare character may be across the boundary" {
-  alphabet = weighted([("a", heavy), ("中", heavy), ("😀", 1), ("é", 1), ("👍🏽", 1)])
+  alphabet = Alphabet.new(weighted([("a", heavy), ("中", heavy), ("😀", 1), ("é", 1), ("👍🏽", 1)]))
   target = Target { characters: 1, straddle: each(:code_point(1), :character(1)) }
   expect Set.of(list(alphabet, target, 4)) == Set.of(["中", "😀", "é", "👍🏽"])
 }
 
 test "a list gets the texts of every place in the suffix, and those with a drawn character across" {
-  alphabet = weighted([("a", heavy), ("é", 1), ("中", 1), ("😀", 1)])
+  alphabet = Alphabet.new(weighted([("a", heavy), ("é", 1), ("中", 1), ("😀", 1)]))
   target = Target { characters: 3, straddle: :code_point(3), suffix: "中中" }
   expect list(alphabet, target, 3).sorted() == ["a中中", "é中中", "😀中中"]
   expect available_for(alphabet, target, 4) == 3
@@ -68,9 +65,9 @@ test "a list gets the texts of every place in the suffix, and those with a drawn
 
 test "a text with countless parses is in a list just once" {
   target = Target { bytes: 200 }
-  expect available_for(weighted([("a", 1), ("aa", 1)], may_merge: true), target, 2) == 1
+  expect available_for(Alphabet.new(clusters(["a", "aa"]), may_merge: true), target, 2) == 1
 
-  alphabet = weighted([("a", heavy), ("aa", heavy), ("b", 1)], may_merge: true)
+  alphabet = Alphabet.new(weighted([("a", heavy), ("aa", heavy), ("b", 1)]), may_merge: true)
   expect list(alphabet, target, 201).all(text => text.size == 200 and text.count("b") <= 1)
 }
 
@@ -87,7 +84,8 @@ test "a list may have every text of a wide table, whose entries overlap and spel
   target = Target { characters: 2, straddle: each(none, :character(3), :code_point(5)) }
   rows = entries.flat_map(first => entries.map(second => [first, second]))
   wanted = Set.of(rows.filter(row => model.meets(row, target)).map(row => row.join("")))
-  alphabet = weighted(entries.map(entry => (entry, Size(1 << rng.below(50)))), may_merge: true)
+  alphabet =
+    Alphabet.new(weighted(entries.map(entry => (entry, Size(1 << rng.below(50))))), may_merge: true)
   expect Set.of(list(alphabet, target, wanted.size)) == wanted
   expect available_for(alphabet, target, wanted.size + 1) == wanted.size
 }
@@ -95,7 +93,7 @@ test "a list may have every text of a wide table, whose entries overlap and spel
 test "the entries of a wide table keep their weights, on either side of a boundary and across it" {
   // The even entries have three quarters of the table's weight, and the first ten a tenth of it.
   entries = List.filled_by(100, at => ("{ideograph(at)}\u{fe00}", Size(3 - 2 * (at % 2))))
-  alphabet = weighted(entries + [("龍\u{fe00}", heavy)])
+  alphabet = Alphabet.new(weighted(entries + [("龍\u{fe00}", heavy)]))
   target = Target { characters: 3, straddle: :code_point(each(7, 10)) }
   seconds = List.filled_by(1500, seed => list(alphabet, target, 2, seed)[1].char_list())
   rare = seconds.flat_map(chars => chars.filter(char => char < '\u{4e64}'))

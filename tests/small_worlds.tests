@@ -1,6 +1,7 @@
 // Compares the package with the model, on alphabets and targets that are small enough to list.
 import exacttext { Alphabet, Characters, Plan, Rule, Straddle, Target }
 import random
+import ../test/support/supplied { clusters }
 import ./draws { available_for, list }
 import ./model { Model }
 
@@ -110,10 +111,7 @@ test "every text that the model allows is drawn sooner or later" {
   target =
     each(Target { bytes: 9, characters: 4 }, Target { code_units: 3, straddle: :code_point(4) })
 
-  alphabet = Alphabet.new(
-    expected.characters.map(text => (Characters.cluster(text), Size(1))),
-    expected.forbidden,
-  )
+  alphabet = Alphabet.new(clusters(expected.characters), expected.forbidden)
   plan = Plan.new(alphabet, target)
   var rng = random.new(1)
   drawn = List.filled_by(3000, _ => plan.draw(edit rng))

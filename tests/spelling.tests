@@ -1,11 +1,8 @@
 // A text reads back, from the left and longest first, as it was made.
 import exacttext { Alphabet, Characters, Target }
+import ../test/support/supplied { clusters }
 import ./draws { draws, texts }
 import ./model { Model }
-
-fn clusters(words: [Text]) -> List<(Characters, Size)> {
-  words.map(word => (Characters.cluster(word), Size(1)))
-}
 
 test "a cluster isn't spelled from a range" {
   alphabet = Alphabet.new([(:range('c', 'h'), 1), (:cluster("ch"), 1)])

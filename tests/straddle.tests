@@ -1,6 +1,7 @@
 import exacttext { Alphabet, Characters, Plan, Straddle, Target }
 import random
 import unicode
+import ../test/support/supplied { clusters }
 import ./draws { texts }
 import ./model { Model }
 
@@ -62,8 +63,7 @@ test "characters of one size are told apart by their seams" {
 test "every boundary is straddled by exactly the texts that the model gives" {
   // Each has four bytes and two code units, and its seam at a different place, if it has one.
   characters: List<Text> = ["\u{20000}", "a\u{20d7}", "\u{438}\u{301}", "\u{2202}x"]
-  alphabet =
-    Alphabet.new(characters.map(text => (Characters.cluster(text), Size(1))), may_merge: true)
+  alphabet = Alphabet.new(clusters(characters), may_merge: true)
   boundary = Size(each(0..10))
   target = Target { bytes: 8, straddle: each(Straddle.code_point(boundary), :character(boundary)) }
 

@@ -1,8 +1,7 @@
 // Large or awkward alphabets, which several scripts draw from.
 import exacttext { Alphabet, Characters, Rule, Target }
 import random
-
-pub type Sources = List<(Characters, Size)>
+import ./supplied { Sources }
 
 pub fn char(code: Int) -> Char { Char.of(u32(code)) else panic("it isn't a surrogate") }
 
