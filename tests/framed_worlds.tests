@@ -1,13 +1,12 @@
 // Compares the package with the model, on small targets with fixed parts and with rules on the
 // ends.
-import exacttext { Alphabet, Characters, Plan, Rule, Straddle, Target }
+import exacttext { Characters, Plan, Straddle, Target }
 import random
-import ./draws { available_for, list }
 import ./model { Model }
+import ./worlds { Form, Picks, Scope, some_text }
 
 const longest = 3
 
-// No range has more than two code points.
 const menu: List<Characters> = [
   :range('a', 'b'),
   :cluster("a"),
@@ -21,42 +20,10 @@ const menu: List<Characters> = [
   :cluster("中"),
 ]
 
+const scope = Scope { menu, forms: Form.all, longest }
+
 // Fixed parts are made of these.
 const pieces: List<Text> = ["a", "a", "b", "é", "é", "中", "\u{300}", "\u{1f1ef}", "\n"]
-
-type Dish = Int where 0 <= it < 10
-type Slot = Int where 0 <= it < 3
-type Form = touch | before | first | last
-
-data World { dishes: [Dish; 3], rules: [(Form, Slot, Slot)?; 3], may_merge: Bool, seed: Int }
-
-fn World.model(self) -> Model {
-  var characters = List<Text>()
-  for dish in @dishes {
-    match menu[dish] {
-      :range(first, last) => characters.extend(["{first}", "{last}"])
-      :cluster(text) => characters.push(text)
-    }
-  }
-
-  var forbidden = List<Rule>()
-  for rule in @rules {
-    (form, left, right) = rule else continue
-    (a, b) = (menu[@dishes[left]], menu[@dishes[right]])
-    forbidden.push(match form {
-      :touch => :never_touch(a, b)
-      :before => :never_before(a, b)
-      :first => :never_first(a)
-      :last => :never_last(a)
-    })
-  }
-
-  Model { characters: Set.of(characters).keys(), forbidden, may_merge: @may_merge }
-}
-
-fn some_text(parts: [Text], count: Int, edit rng: random.Rng) -> Text {
-  List.filled_by(count, _ => parts[rng.below(parts.size)]).join("")
-}
 
 // A target at or near the sizes of some text, which leaves room to draw at most `longest`
 // characters.
@@ -81,26 +48,23 @@ fn some_target(expected: Model, edit rng: random.Rng) -> Target {
 }
 
 test "the texts that are drawn are the model's, and a target is refused if it has none" (
-  world: World,
+  picks: Picks<10>,
+  seed: Int,
 ) {
-  expected = world.model()
-  rows = expected.rows(longest)
-  alphabet = Alphabet.new(
-    world.dishes.map(dish => (menu[dish], Size(1))),
-    expected.forbidden,
-    world.may_merge,
-  )
-  var rng = random.new(world.seed)
+  world = scope.world(picks)
+  alphabet = world.alphabet(_ => 1)
+  var rng = random.new(seed)
   for _ in 0..8 {
-    target = some_target(expected, edit rng)
-    valid =
-      rows.filter_map(row => expected.framed(row, target)).filter(row => model.meets(row, target))
+    target = some_target(world.model, edit rng)
+    valid = world.rows_for(target)
     if valid.is_empty() {
       expect Plan.new(alphabet, target) fails :impossible
       continue
     }
 
-    if not world.may_merge { expect valid.all(row => expected.read(row.join("")) == row) }
+    if not picks.may_merge {
+      expect valid.all(row => world.model.read(row.join("")) == row)
+    }
 
     plan = Plan.new(alphabet, target)
     wanted = Set.of(valid.map(row => row.join("")))
@@ -116,20 +80,11 @@ test "the texts that are drawn are the model's, and a target is refused if it ha
   }
 }
 
-test "a list may be as long as the model has texts" (world: World, is_lopsided: Bool) {
-  expected = world.model()
-  rows = expected.rows(longest)
-  sources =
-    world.dishes.map(dish => (menu[dish], Size(if is_lopsided { 1 << (4 * dish) } else { 1 })))
-  alphabet = Alphabet.new(sources, expected.forbidden, world.may_merge)
-  var rng = random.new(world.seed)
-  for _ in 0..8 {
-    target = some_target(expected, edit rng)
-    valid =
-      rows.filter_map(row => expected.framed(row, target)).filter(row => model.meets(row, target))
-    wanted = Set.of(valid.map(row => row.join("")))
-    if wanted.is_empty() { continue }
-    expect available_for(alphabet, target, wanted.size + 1) == wanted.size
-    expect Set.of(list(alphabet, target, wanted.size, world.seed)) == wanted
-  }
+test "a list may be as long as the model has texts" (
+  picks: Picks<10>,
+  is_lopsided: Bool,
+  seed: Int,
+) {
+  world = scope.world(picks)
+  world.expect_whole_lists(is_lopsided, seed, (edit rng) => some_target(world.model, edit rng))
 }

@@ -1,9 +1,9 @@
 // Compares the package with the model, on alphabets and targets that are small enough to list.
-import exacttext { Alphabet, Characters, Plan, Rule, Straddle, Target }
+import exacttext { Alphabet, Characters, Plan, Straddle, Target }
 import random
 import ../test/support/supplied { clusters }
-import ./draws { available_for, list }
 import ./model { Model }
+import ./worlds { Picks, Scope, some_text }
 
 const longest = 4
 
@@ -24,34 +24,12 @@ const menu: List<Characters> = [
   :cluster("❤️"),
 ]
 
-type Dish = Int where 0 <= it < 13
-type Slot = Int where 0 <= it < 3
-
-data World { dishes: [Dish; 3], rules: [(Slot, Slot, Bool)?; 3], may_merge: Bool, seed: Int }
-
-fn World.model(self) -> Model {
-  var characters = List<Text>()
-  for dish in @dishes {
-    match menu[dish] {
-      :range(first, last) => characters.extend(["{first}", "{last}"])
-      :cluster(text) => characters.push(text)
-    }
-  }
-
-  var forbidden = List<Rule>()
-  for rule in @rules {
-    (left, right, is_both_ways) = rule else continue
-    (a, b) = (menu[@dishes[left]], menu[@dishes[right]])
-    forbidden.push(if is_both_ways { :never_touch(a, b) } else { :never_before(a, b) })
-  }
-
-  Model { characters: Set.of(characters).keys(), forbidden, may_merge: @may_merge }
-}
+const scope = Scope { menu, forms: [:touch, :before], longest }
 
 // A target at or near the sizes of some row, which no row that's longer than `longest` can meet.
 fn some_target(characters: [Text], edit rng: random.Rng) -> Target {
   count = Size(rng.between(0, longest))
-  text = List.filled_by(count, _ => characters[rng.below(characters.size)]).join("")
+  text = some_text(characters, count, edit rng)
   bytes = Size(text.size + Int(rng.chance(0.2)))
   code_units = Size(text.utf16_size() + Int(rng.chance(0.2)))
   boundary = Size(rng.between(0, bytes + 1))
@@ -68,15 +46,16 @@ fn some_target(characters: [Text], edit rng: random.Rng) -> Target {
   target
 }
 
-test "a draw gives one of the model's texts, or is refused if it has none" (world: World) {
-  expected = world.model()
-  rows = expected.rows(longest)
-  sources = world.dishes.map(dish => (menu[dish], Size(1 + dish)))
-  alphabet = Alphabet.new(sources, expected.forbidden, world.may_merge)
-  var rng = random.new(world.seed)
+test "a draw gives one of the model's texts, or is refused if it has none" (
+  picks: Picks<13>,
+  seed: Int,
+) {
+  world = scope.world(picks)
+  alphabet = world.alphabet(dish => 1 + dish)
+  var rng = random.new(seed)
   for _ in 0..12 {
-    target = some_target(expected.characters, edit rng)
-    texts = rows.filter(row => model.meets(row, target)).map(row => row.join(""))
+    target = some_target(world.model.characters, edit rng)
+    texts = world.texts_for(target)
     if texts.is_empty() {
       expect exacttext.draw(alphabet, target, edit rng) fails :impossible
     } else {
@@ -85,20 +64,17 @@ test "a draw gives one of the model's texts, or is refused if it has none" (worl
   }
 }
 
-test "a list may be as long as the model has texts" (world: World, is_lopsided: Bool) {
-  expected = world.model()
-  rows = expected.rows(longest)
-  sources =
-    world.dishes.map(dish => (menu[dish], Size(if is_lopsided { 1 << (4 * dish) } else { 1 })))
-  alphabet = Alphabet.new(sources, expected.forbidden, world.may_merge)
-  var rng = random.new(world.seed)
-  for _ in 0..6 {
-    target = some_target(expected.characters, edit rng)
-    wanted = Set.of(rows.filter(row => model.meets(row, target)).map(row => row.join("")))
-    if wanted.is_empty() { continue }
-    expect available_for(alphabet, target, wanted.size + 1) == wanted.size
-    expect Set.of(list(alphabet, target, wanted.size, world.seed)) == wanted
-  }
+test "a list may be as long as the model has texts" (
+  picks: Picks<13>,
+  is_lopsided: Bool,
+  seed: Int,
+) {
+  world = scope.world(picks)
+  world.expect_whole_lists(
+    is_lopsided,
+    seed,
+    (edit rng) => some_target(world.model.characters, edit rng),
+  )
 }
 
 test "every text that the model allows is drawn sooner or later" {
