@@ -44,6 +44,63 @@ release "$single
 $planned
 $list" 3
 
+# A caller's own claims can rest on each clause of a text's promise, whichever call drew the text.
+cat > src/main.stet <<'END'
+import random { Rng }
+import testing/exacttext { Alphabet, Plan, Target }
+
+spec fn is_as_asked(text: Str, target: Target) -> Bool {
+  text.starts_with(target.prefix)
+    and text.ends_with(target.suffix)
+    and text.size >= target.prefix.size + target.suffix.size
+    and (if target.bytes is some(bytes) { text.size == bytes })
+    and (if target.code_units is some(code_units) { text.utf16_size() == code_units })
+    and (if target.characters == 0 { text.is_empty() and target.straddle is none })
+    and (if target.straddle is some(:code_point(cut)) {
+      cut < text.size and not text.is_boundary(cut)
+    })
+}
+
+fn single(alphabet: Alphabet, target: Target, edit rng: Rng) -> Text {
+  claim if succeeds { is_as_asked(result, target) } else { identical(rng, old rng) }
+
+  exacttext.draw(alphabet, target, edit rng)
+}
+
+fn planned(alphabet: Alphabet, target: Target, edit rng: Rng) -> Text {
+  claim if succeeds { is_as_asked(result, target) }
+
+  Plan.new(alphabet, target).draw(edit rng)
+}
+
+fn two(alphabet: Alphabet, target: Target, edit rng: Rng) -> List<Text> {
+  claim if succeeds { result.size == 2 and result[0] != result[1] } else { identical(rng, old rng) }
+  claim if succeeds { every text in result { is_as_asked(text, target) } }
+
+  exacttext.draw_distinct(alphabet, target, 2, edit rng)
+}
+
+// This takes the clauses on the sources, the rules and the count of characters.
+fn not_barred(edit rng: Rng) -> Text {
+  claim if succeeds { result == "x" }
+
+  alphabet = Alphabet.new([(:cluster("x"), 1), (:cluster("y"), 1)], [:never_first(:cluster("y"))])
+  exacttext.draw(alphabet, Target { characters: 1 }, edit rng)
+}
+
+fn main() {
+  letters = Alphabet.new([(:range('a', 'z'), 1)])
+  target = Target { characters: 16, suffix: "@example.com" }
+  var rng = random.new(1)
+  Console.print(single(letters, target, edit rng))
+  Console.print(planned(letters, target, edit rng))
+  Console.print(two(letters, target, edit rng)[1])
+  Console.print(not_barred(edit rng))
+}
+END
+
+stet release
+
 # Stet saves a proof that took a long search, but a caller doesn't get the package's copy. Its own
 # search may then pass in these programs and fail in another. Such a proof needs more steps.
 for saved in "$package"/proofs/found/* proofs/found/*; do
