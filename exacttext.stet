@@ -10,12 +10,10 @@ pub module
 import random { Rng }
 import ./alphabet/alphabet as alphabets
 import ./alphabet/characters
-import ./alphabet/fixed { characters_in }
-import ./alphabet/row { row_of }
 import ./alphabet/rules
 import ./drawing/distinct
 import ./drawing/plan
-import ./drawing/promise { Reading }
+import ./drawing/promise { keeps_promise }
 import ./drawing/target as targets
 
 // `:range(first, last)` or `:cluster(text)`.
@@ -44,27 +42,9 @@ pub type Refusal = plan.Refusal
 pub type TooFewTexts = distinct.TooFewTexts
 
 // Draws one text that meets the target, or fails with `:impossible` if there is none.
+// drawing/promise.stet has every clause of what the text promises.
 pub fn draw(alphabet: Alphabet, target: Target, edit rng: Rng) -> Text fails Refusal {
-  claim if succeeds {
-    result.starts_with(target.prefix) and result.ends_with(target.suffix)
-  }
-
-  claim if succeeds and target.bytes is some(bytes) { result.size == bytes }
-  claim if succeeds and target.code_units is some(code_units) { result.utf16_size() == code_units }
-  claim if succeeds and target.straddle is some(:code_point(cut)) {
-    cut < result.size and not result.is_boundary(cut)
-  }
-
-  // It's the prefix, a row of the tester's characters, each one whole, and the suffix. It has the
-  // count and the straddle that the target asks for, no forbidden neighbors, and no barred end.
-  claim if succeeds {
-    any reading: Reading {
-      reading.is_valid(result, alphabet, target)
-        and reading.prefix == row_of(characters_in(target.prefix, alphabet))
-        and reading.suffix == row_of(characters_in(target.suffix, alphabet))
-    }
-  }
-
+  claim if succeeds { keeps_promise(result, alphabet, target) }
   claim if fails { identical(rng, old rng) }
   claim (fails :no_size)
     == (target.bytes is none and target.code_units is none and target.characters is none)
@@ -83,27 +63,8 @@ pub fn draw_distinct(alphabet: Alphabet, target: Target, count: Size, edit rng: 
     }
   }
 
-  // Each text has all that `draw` claims of one.
   claim if succeeds {
-    every text in result {
-      text.starts_with(target.prefix)
-        and text.ends_with(target.suffix)
-        and (if target.bytes is some(bytes) { text.size == bytes })
-        and (if target.code_units is some(code_units) { text.utf16_size() == code_units })
-        and (if target.straddle is some(:code_point(cut)) {
-          cut < text.size and not text.is_boundary(cut)
-        })
-    }
-  }
-
-  claim if succeeds {
-    every text in result {
-      any reading: Reading {
-        reading.is_valid(text, alphabet, target)
-          and reading.prefix == row_of(characters_in(target.prefix, alphabet))
-          and reading.suffix == row_of(characters_in(target.suffix, alphabet))
-      }
-    }
+    every text in result { keeps_promise(text, alphabet, target) }
   }
 
   claim if fails { identical(rng, old rng) }

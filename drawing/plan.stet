@@ -8,7 +8,7 @@ import ../solver/joint { Memo }
 import ./course { Course }
 import ./crossing { Crossing, Way }
 import ./filler { Filler }
-import ./promise { Reading }
+import ./promise { Reading, has_sizes, keeps_promise, reading_gives_sizes }
 import ./remainder { Remainder, completes, parts_add_up }
 import ./target { Target }
 
@@ -27,6 +27,8 @@ pub Refusal is Shown {
 pub type Plan { target: Target, middle: Middle }
   claim @middle.frame().prefix.text() == @target.prefix.bytes
   claim @middle.frame().suffix.text() == @target.suffix.bytes
+  claim @middle.frame().prefix == row_of(characters_in(@target.prefix, @drawn_from()))
+  claim @middle.frame().suffix == row_of(characters_in(@target.suffix, @drawn_from()))
   claim @middle.completes(@target)
 
 // How the characters between the fixed parts are drawn.
@@ -35,14 +37,6 @@ type Middle = filler(Filler) | crossing(Crossing)
 pub fn Plan.new(alphabet: Alphabet, target: Target) -> Plan fails Refusal {
   claim if succeeds {
     result.target() == target and identical(result.drawn_from(), alphabet)
-  }
-
-  claim if succeeds {
-    fixed_parts_of(result)
-      == (
-        row_of(characters_in(target.prefix, alphabet)),
-        row_of(characters_in(target.suffix, alphabet)),
-      )
   }
 
   claim (fails :no_size)
@@ -65,23 +59,8 @@ pub fn Plan.target(self) -> Target { @target }
 
 pub spec fn Plan.drawn_from(self) -> Alphabet { @middle.frame().alphabet }
 
-// The characters of the prefix and of the suffix.
-pub spec fn fixed_parts_of(plan: Plan) -> (Row, Row) {
-  (plan.middle.frame().prefix, plan.middle.frame().suffix)
-}
-
 pub fn Plan.draw(self, edit rng: Rng) -> Text {
-  claim result.starts_with(@target().prefix) and result.ends_with(@target().suffix)
-  claim if @target().bytes is some(bytes) { result.size == bytes }
-  claim if @target().code_units is some(code_units) { result.utf16_size() == code_units }
-  claim if @target().straddle is some(:code_point(cut)) {
-    cut < result.size and not result.is_boundary(cut)
-  }
-
-  claim any reading: Reading {
-    reading.is_valid(result, @drawn_from(), @target())
-      and (reading.prefix, reading.suffix) == fixed_parts_of(self)
-  }
+  claim @is_met_by(result)
 
   var memo = Memo.new()
   @draw_with(edit memo, edit rng)
@@ -161,29 +140,7 @@ internal fn Plan.whole_text(self, course: Course, middle: Str) -> Text {
 
 // The rest is for proofs.
 
-// All that `draw` claims of a text.
-pub spec fn Plan.is_met_by(self, text: Str) -> Bool {
-  text.starts_with(@target.prefix)
-    and text.ends_with(@target.suffix)
-    and has_sizes(text, @target)
-    and any reading: Reading {
-      reading.is_valid(text, @drawn_from(), @target)
-        and (reading.prefix, reading.suffix) == fixed_parts_of(self)
-    }
-}
-
-spec fn has_sizes(text: Str, target: Target) -> Bool {
-  (if target.bytes is some(bytes) { text.size == bytes })
-    and (if target.code_units is some(code_units) { text.utf16_size() == code_units })
-    and (if target.straddle is some(:code_point(cut)) {
-      cut < text.size and not text.is_boundary(cut)
-    })
-}
-
-proof fn reading_gives_sizes(reading: Reading, text: Text, alphabet: Alphabet, target: Target) {
-  require reading.is_valid(text, alphabet, target)
-  claim has_sizes(text, target)
-}
+pub spec fn Plan.is_met_by(self, text: Str) -> Bool { keeps_promise(text, @drawn_from(), @target) }
 
 internal spec fn Plan.offers(self, way: Way) -> Bool {
   if @middle is :crossing(crossing) and way is :sized(size) { crossing.remainder.sizes.has(size) }
