@@ -11,7 +11,7 @@ import random { Rng }
 import ./alphabet/alphabet as alphabets
 import ./alphabet/characters
 import ./alphabet/rules
-import ./drawing/distinct
+import ./drawing/lists/distinct
 import ./drawing/plan
 import ./drawing/promise { keeps_promise }
 import ./drawing/target as targets

@@ -1,8 +1,8 @@
 // Draws a list of different texts from a plan.
 import random { Rng }
-import ../solver/joint { Memo }
-import ./crossing { Way }
-import ./plan { Plan }
+import ../../solver/joint { Memo }
+import ../crossing { Way }
+import ../plan { Plan }
 import ./stock { Stock }
 import ./tree { Tree }
 

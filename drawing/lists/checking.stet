@@ -1,8 +1,8 @@
 // Checks a row that a stock proposes, so that the proofs needn't follow its walk through the tree.
-import ../alphabet/frame { Frame, kinds_speak_for_row }
-import ../alphabet/row { Row, row_of }
-import ./course { Course }
-import ./remainder { cuts_in }
+import ../../alphabet/frame { Frame, kinds_speak_for_row }
+import ../../alphabet/row { Row, row_of }
+import ../course { Course }
+import ../remainder { cuts_in }
 
 // A character, and where the frame is said to have it.
 internal data Proposed { character: Text, kind: Int, member: Int }

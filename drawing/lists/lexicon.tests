@@ -1,4 +1,4 @@
-import ../alphabet/alphabet { Alphabet, kinds_of }
+import ../../alphabet/alphabet { Alphabet, kinds_of }
 
 // The sources have to be of one kind.
 fn lexicon_of(sources: [(Characters, Size)]) -> Lexicon {

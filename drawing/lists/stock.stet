@@ -1,11 +1,11 @@
 // Draws each text of a course once, by weight, until there are none left.
 import random { Rng }
-import ../alphabet/characters { char_at }
-import ../alphabet/row { Row }
-import ../solver/joint { Memo }
+import ../../alphabet/characters { char_at }
+import ../../alphabet/row { Row }
+import ../../solver/joint { Memo }
 import ./checking { Proposed, checked_text }
-import ./course { Side }
-import ./filler { Filler }
+import ../course { Side }
+import ../filler { Filler }
 import ./tree { Branch, Node, Parse, Tree }
 import ./urn { Urn, above_zero, widest }
 

@@ -1,5 +1,5 @@
-import ../alphabet/alphabet { Alphabet }
-import ./target { Target }
+import ../../alphabet/alphabet { Alphabet }
+import ../target { Target }
 
 // Each character is proposed as the kind that has its size.
 fn checked(text: Str, target: Target) -> Text? {

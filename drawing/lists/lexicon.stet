@@ -1,7 +1,7 @@
 // The characters of each kind, sorted by their code points. Those that begin alike lie together, so
 // a reader can follow thousands of them at once.
-import ../alphabet/characters { Characters }
-import ../alphabet/kind { Kind }
+import ../../alphabet/characters { Characters }
+import ../../alphabet/kind { Kind }
 
 // Code points are cut into stretches wherever a range or a cluster's code point begins or ends. No
 // character tells apart the code points of one stretch, and a symbol is a stretch's number.

@@ -4,9 +4,9 @@
 //
 // If neighbors may merge, "ab" may be one cluster or two letters, and a long text can be parsed in
 // countless ways. So a path doesn't choose characters. Its node lists every parse so far.
-import ../solver/joint { Memo }
-import ./course { Course, Position }
-import ./filler { Filler }
+import ../../solver/joint { Memo }
+import ../course { Course, Position }
+import ../filler { Filler }
 import ./lexicon { Codes, Lexicon, Unread }
 
 internal type Tree {

@@ -1,7 +1,7 @@
-import ../alphabet/alphabet { Alphabet }
-import ../alphabet/characters { Characters }
-import ../alphabet/frame { Frame }
-import ./target { Target }
+import ../../alphabet/alphabet { Alphabet }
+import ../../alphabet/characters { Characters }
+import ../../alphabet/frame { Frame }
+import ../target { Target }
 
 fn filler_of(sources: [Characters], target: Target) -> Filler {
   alphabet = Alphabet.new(sources.map(source => (source, Size(1))), [], may_merge: true)
