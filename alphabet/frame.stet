@@ -21,7 +21,7 @@ pub type Frame {
   pub readonly suffix: ProofOnly<Row>,
 }
   claim @may_be_first.size == @kinds.size and @may_be_last.size == @kinds.size
-  claim @may_follow.size == @kinds.size and every row in @may_follow { row.size == @kinds.size }
+  claim @may_follow.size == @kinds.size and every flags in @may_follow { flags.size == @kinds.size }
   claim every a, left in @kinds {
     every b, right in @kinds { @may_follow[a][b] == left.can_precede(right) }
   }
@@ -88,7 +88,7 @@ pub fn Frame.of(alphabet: Alphabet, prefix: [Str], suffix: [Str]) -> Frame? {
   }
 
   may_follow = kinds.map(left => kinds.map(right => left.can_precede(right)))
-  may_precede = List.filled_by(kinds.size, right => may_follow.map(row => row[right]))
+  may_precede = List.filled_by(kinds.size, right => may_follow.map(flags => flags[right]))
   Frame {
     kinds,
     may_be_first,

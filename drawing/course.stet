@@ -128,31 +128,32 @@ internal spec fn Course.is_met_by(self, drawn: Row) -> Bool {
     and has_straddle(drawn, @target)
 }
 
-// The claims about a draw are written in these terms. A row is a list of kinds.
+// The claims about a draw are written in these terms.
 
-internal spec fn Course.bytes_in(self, row: [Int]) -> Int {
-  row.sum(kind => if 0 <= kind < @frame.kinds.size { @frame.kinds[kind].size.bytes } else { 0 })
+internal spec fn Course.bytes_in(self, kinds: [Int]) -> Int {
+  kinds.sum(kind => if 0 <= kind < @frame.kinds.size { @frame.kinds[kind].size.bytes } else { 0 })
 }
 
-internal spec fn Course.code_units_in(self, row: [Int]) -> Int {
-  row.sum(kind => if 0 <= kind < @frame.kinds.size {
+internal spec fn Course.code_units_in(self, kinds: [Int]) -> Int {
+  kinds.sum(kind => if 0 <= kind < @frame.kinds.size {
     @frame.kinds[kind].size.code_units
   } else {
     0
   })
 }
 
-// In each measure that has a target, the row is the difference between the two budgets.
-internal spec fn Course.spends(self, row: [Int], before: Amount, after: Amount) -> Bool {
-  (@target.bytes is none or @bytes_in(row) == before.bytes - after.bytes)
-    and (@target.code_units is none or @code_units_in(row) == before.code_units - after.code_units)
-    and (@target.characters is none or row.size == before.characters - after.characters)
+// In each measure that has a target, the kinds cost the difference between the two budgets.
+internal spec fn Course.spends(self, kinds: [Int], before: Amount, after: Amount) -> Bool {
+  (@target.bytes is none or @bytes_in(kinds) == before.bytes - after.bytes)
+    and (@target.code_units is none
+      or @code_units_in(kinds) == before.code_units - after.code_units)
+    and (@target.characters is none or kinds.size == before.characters - after.characters)
 }
 
-// The row's character at `at` lies across the boundary, as the straddle asks.
-internal spec fn Course.straddles(self, row: [Int], at: Int) -> Bool {
+// The kind at `at` lies across the boundary, as the straddle asks.
+internal spec fn Course.straddles(self, kinds: [Int], at: Int) -> Bool {
   straddle = @target.straddle else return false
-  0 <= at < row.size and @may_cut(row[at], straddle.boundary() - @bytes_in(row[..at]))
+  0 <= at < kinds.size and @may_cut(kinds[at], straddle.boundary() - @bytes_in(kinds[..at]))
 }
 
 // The boundary may fall `lead` bytes into a character of this kind.
@@ -184,13 +185,14 @@ internal spec fn Course.may_add(self, side: Side, latest: Int, kind: Int) -> Boo
   if side is :head { @may_touch(kind, latest) } else { @may_touch(latest, kind) }
 }
 
-// Drawing the row from `start` makes no forbidden neighbors touch, and begins as the frame allows.
-internal spec fn Course.may_draw(self, start: Position, row: [Int]) -> Bool {
-  (if start.latest is some(latest) and row.size > 0 { @may_add(start.side, latest, row[0]) })
-    and (if start.latest is none and start.side is :tail and row.size > 0 {
-      @may_stop(:head, row[0])
+// Drawing the kinds from `start` makes no forbidden neighbors touch, and begins as the frame
+// allows.
+internal spec fn Course.may_draw(self, start: Position, kinds: [Int]) -> Bool {
+  (if start.latest is some(latest) and kinds.size > 0 { @may_add(start.side, latest, kinds[0]) })
+    and (if start.latest is none and start.side is :tail and kinds.size > 0 {
+      @may_stop(:head, kinds[0])
     })
-    and every at in 1..row.size { @may_add(start.side, row[at - 1], row[at]) }
+    and every at in 1..kinds.size { @may_add(start.side, kinds[at - 1], kinds[at]) }
 }
 
 // The side may end with this kind.
@@ -199,9 +201,9 @@ internal spec fn Course.may_stop(self, side: Side, kind: Int) -> Bool {
     and (if side is :head { @frame.may_be_first[kind] } else { @frame.may_be_last[kind] })
 }
 
-// The side may end once the row has been drawn from `start`.
-internal spec fn Course.may_finish(self, start: Position, row: [Int]) -> Bool {
-  if row.size > 0 { return @may_stop(start.side, row[row.size - 1]) }
+// The side may end once the kinds have been drawn from `start`.
+internal spec fn Course.may_finish(self, start: Position, kinds: [Int]) -> Bool {
+  if kinds.size > 0 { return @may_stop(start.side, kinds[kinds.size - 1]) }
   if start.latest is some(latest) {
     @may_stop(start.side, latest)
   } else {
@@ -209,12 +211,12 @@ internal spec fn Course.may_finish(self, start: Position, row: [Int]) -> Bool {
   }
 }
 
-internal spec fn Course.leads(self, start: Position, row: [Int], end: Position) -> Bool {
+internal spec fn Course.leads(self, start: Position, kinds: [Int], end: Position) -> Bool {
   end.side == start.side
-    and end.latest == (if row.size == 0 { start.latest } else { some(row[row.size - 1]) })
-    and @spends(row, start.budget, end.budget)
-    and (if start.side is :head { @bytes_in(row) == start.budget.lead - end.budget.lead })
-    and @may_draw(start, row)
+    and end.latest == (if kinds.size == 0 { start.latest } else { some(kinds[kinds.size - 1]) })
+    and @spends(kinds, start.budget, end.budget)
+    and (if start.side is :head { @bytes_in(kinds) == start.budget.lead - end.budget.lead })
+    and @may_draw(start, kinds)
 }
 
 internal spec fn Course.has(self, kind: Int, character: [u8]) -> Bool {

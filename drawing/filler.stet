@@ -96,10 +96,10 @@ fn Filler.draw_kinds(self, edit memo: Memo, edit rng: Rng) -> List<Int> {
 
   // Without this step the search is long, and a caller's release may not finish it.
   proof sides_add_up(@course, head, pivot, tail)
-  row = head.reversed() + [pivot] + tail
-  prove row[..head.size] == head.reversed()
-  prove if @course.target.straddle is not none { @course.straddles(row, head.size) }
-  row
+  kinds = head.reversed() + [pivot] + tail
+  prove kinds[..head.size] == head.reversed()
+  prove if @course.target.straddle is not none { @course.straddles(kinds, head.size) }
+  kinds
 }
 
 fn Filler.draw_opening(self, edit memo: Memo, edit rng: Rng) -> Position {
@@ -193,10 +193,10 @@ proof fn cut_kind_cuts_row(course: Course, kinds: [Int], row: Row) {
 }
 
 proof fn sides_add_up(course: Course, head: [Int], pivot: Int, tail: [Int]) {
-  spec row = head.reversed() + [pivot] + tail
+  spec kinds = head.reversed() + [pivot] + tail
 
-  claim course.bytes_in(row)
+  claim course.bytes_in(kinds)
     == course.bytes_in(head) + course.bytes_in([pivot]) + course.bytes_in(tail)
-  claim course.code_units_in(row)
+  claim course.code_units_in(kinds)
     == course.code_units_in(head) + course.code_units_in([pivot]) + course.code_units_in(tail)
 }

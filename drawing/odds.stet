@@ -10,20 +10,21 @@ import ./course { Course, Position, Side }
 import ./reach { Reach }
 import ./wheel { Wheel }
 
-// Checking all through a long text would take minutes. So a step that has failed `patience` times
-// is set aside until the last stretch, which has every step that leaves at most this much to go.
-const patience = 16
+// Checking all through a long text would take minutes. So a step that has failed `most_failures`
+// times is set aside until the last stretch, which has every step that leaves at most
+// `last_stretch` to go.
+const most_failures = 16
 const last_stretch = 64
 
-// States with the same stand-in share a row. They have the `fresh` one until a step fails there.
+// States with the same stand-in share their lessons, and have the `fresh` ones until a step fails.
 //
 // The end of a text may take hundreds of guesses from one spot, so the wheel is kept between them.
 internal type Odds {
   course: read Course,
   reach: read Reach,
   side: Side,
-  fresh: Row,
-  rows: Map<Int, Row> = Map(),
+  fresh: Lessons,
+  learned: Map<Int, Lessons> = Map(),
   largest_bytes: Int,
   wheel: Wheel = Wheel.new(),
   loaded_for: Spot? = none,
@@ -32,13 +33,14 @@ internal type Odds {
 // All that a guess's weights depend on, until another step fails.
 data Spot { latest: Int?, is_late: Bool }
 
-// Each list has an entry for each kind. The late weights are those of the last stretch.
-data Row { early_weights: List<F64>, late_weights: List<F64>, failures: List<Int> }
+// What has been learned in one state. Each list has an entry for each kind, and the late weights
+// are those of the last stretch.
+data Lessons { early_weights: List<F64>, late_weights: List<F64>, failures: List<Int> }
 
 internal fn Odds.new(course: Course, reach: Reach, side: Side) -> Odds {
   weights = course.frame.kinds.map(kind => kind.weight)
   failures = List.filled(weights.size, 0)
-  fresh = Row { early_weights: weights, late_weights: weights, failures }
+  fresh = Lessons { early_weights: weights, late_weights: weights, failures }
   largest_bytes = course.frame.kinds.map(kind => kind.size.bytes).max() else 0
   Odds { course, reach, side, fresh, largest_bytes }
 }
@@ -46,19 +48,20 @@ internal fn Odds.new(course: Course, reach: Reach, side: Side) -> Odds {
 // Returns none if every kind that may come next fails or has been set aside, or if it finds that
 // `position` is already a dead end.
 internal fn Odds.guess(edit self, position: Position, edit memo: Memo, edit rng: Rng) -> Int? {
-  row = @rows.get(@reach.stand_in(@side, position.latest)) else @fresh
+  lessons = @learned.get(@reach.stand_in(@side, position.latest)) else @fresh
   is_late = position.left_to_go() <= last_stretch + @largest_bytes
   spot = Spot { latest: position.latest, is_late }
   if @loaded_for != spot {
     @wheel.load(
-      if is_late { row.late_weights } else { row.early_weights },
+      if is_late { lessons.late_weights } else { lessons.early_weights },
       @course.addable(position),
     )
   }
 
   var failed = List<Int>()
   guess = @wheel.pick(edit rng, kind => {
-    is_taken = row.failures[kind] == 0 or @reach.can_finish(@course.step(position, kind), edit memo)
+    is_taken =
+      lessons.failures[kind] == 0 or @reach.can_finish(@course.step(position, kind), edit memo)
     if not is_taken { failed.push(kind) }
     is_taken
   })
@@ -78,10 +81,10 @@ internal fn Odds.guess(edit self, position: Position, edit memo: Memo, edit rng:
 internal fn Odds.note_failure(edit self, latest: Int?, kind: Int) {
   stand_in = @reach.stand_in(@side, latest)
   is_for_good = @reach.stand_in(@side, kind) == stand_in
-  edit row = @rows.get_or_insert_by(stand_in, () => @fresh)
-  row.failures[kind] += 1
-  if is_for_good or row.failures[kind] >= patience { row.early_weights[kind] = 0.0 }
-  if is_for_good { row.late_weights[kind] = 0.0 }
+  edit lessons = @learned.get_or_insert_by(stand_in, () => @fresh)
+  lessons.failures[kind] += 1
+  if is_for_good or lessons.failures[kind] >= most_failures { lessons.early_weights[kind] = 0.0 }
+  if is_for_good { lessons.late_weights[kind] = 0.0 }
 
   if is_for_good and @loaded_for is some(spot) and spot.latest == latest {
     @wheel.remove(kind)

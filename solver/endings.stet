@@ -24,7 +24,7 @@ pub type Endings {
 // The result only knows of the budgets that fit in `limit`.
 pub fn Endings.of(whole: Graph, limit: Amount) -> Endings {
   Pruned { graph, stand_ins } = prune(whole)
-  var search = Search.new(graph, limit)
+  var search = FamilySearch.new(graph, limit)
   while not search.run() {}
 
   // Those with the most loops hold the most budgets, so they're asked first.
@@ -45,7 +45,7 @@ pub fn Endings.families_of(self, state: Int) -> [Families] { @families[@stand_in
 
 pub fn Endings.sums(self, loops: SumsId) -> read Sums { @pool.get(loops) }
 
-type Search {
+type FamilySearch {
   limit: Amount,
   pool: Pool,
   may_end: List<Bool>,
@@ -59,7 +59,7 @@ type Search {
 data Walk { state: Int, cost: Amount, loops: SumsId, trail: List<Stop> }
 data Stop { state: Int, cost_to_end: Amount }
 
-fn Search.new(graph: Graph, limit: Amount) -> Search {
+fn FamilySearch.new(graph: Graph, limit: Amount) -> FamilySearch {
   var backward_edges = List.filled(graph.states.size, List<Edge>())
   var loop_costs = List.filled(graph.states.size, Set<Amount>())
   for at, state in graph.states {
@@ -73,12 +73,12 @@ fn Search.new(graph: Graph, limit: Amount) -> Search {
   }
 
   may_end = graph.states.map(state => state.may_end)
-  Search { limit, pool: Pool.new(limit), may_end, backward_edges, loop_costs }
+  FamilySearch { limit, pool: Pool.new(limit), may_end, backward_edges, loop_costs }
 }
 
 // Returns false if it found new loops. It then has to run again, so that the shortest walks get
 // them too.
-fn Search.run(edit self) -> Bool {
+fn FamilySearch.run(edit self) -> Bool {
   loops_at = @loop_costs.map(costs => @pool.sums_of(costs.keys()))
   loop_count = @loop_count()
   @families = List.filled(loops_at.size, Map<SumsId, List<Amount>>())
@@ -99,10 +99,10 @@ fn Search.run(edit self) -> Bool {
   true
 }
 
-fn Search.loop_count(self) -> Int { @loop_costs.sum(costs => costs.size) }
+fn FamilySearch.loop_count(self) -> Int { @loop_costs.sum(costs => costs.size) }
 
 // Puts one more edge before each walk in every way, and returns the walks that start new families.
-fn Search.lengthen(edit self, walks: [Walk], loops_at: [SumsId]) -> List<Walk> {
+fn FamilySearch.lengthen(edit self, walks: [Walk], loops_at: [SumsId]) -> List<Walk> {
   var longer = List<Walk>()
   for walk in walks {
     for edge in copy @backward_edges[walk.state] {
@@ -119,7 +119,7 @@ fn Search.lengthen(edit self, walks: [Walk], loops_at: [SumsId]) -> List<Walk> {
 }
 
 // Returns false, and adds nothing, if a known family already includes this one.
-fn Search.add_family(edit self, state: Int, cost: Amount, loops: SumsId) -> Bool {
+fn FamilySearch.add_family(edit self, state: Int, cost: Amount, loops: SumsId) -> Bool {
   for known_loops, known_costs in @families[state] {
     if not @pool.includes(known_loops, loops) { continue }
     if @pool.get(known_loops).completes_any(known_costs, cost) { return false }
@@ -131,7 +131,7 @@ fn Search.add_family(edit self, state: Int, cost: Amount, loops: SumsId) -> Bool
 
 // Adds an edge to a trail. If that closes a loop, the loop is cut out, and is recorded unless
 // `known_loops` can already make its cost.
-fn Search.follow(edit self, trail: [Stop], edge: Edge, known_loops: SumsId) -> List<Stop> {
+fn FamilySearch.follow(edit self, trail: [Stop], edge: Edge, known_loops: SumsId) -> List<Stop> {
   next = Stop { state: edge.to, cost_to_end: trail[trail.size - 1].cost_to_end.plus(edge.cost) }
   at = trail.find_where(stop => stop.state == edge.to) else return trail + [next]
   cost = next.cost_to_end.minus(trail[at].cost_to_end)

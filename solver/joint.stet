@@ -22,7 +22,7 @@ pub fn Joint.of(take heads: Endings, take tails: Endings) -> Joint {
 // `size` counts the answers here and in those.
 pub type Memo {
   answers: Map<(Int, Int, Amount), Bool> = Map(),
-  searches: Map<(SumsId, SumsId), Search> = Map(),
+  searches: Map<(SumsId, SumsId), PairSearch> = Map(),
   size: Int = 0,
 }
 
@@ -85,7 +85,8 @@ fn Joint.left_for_loops(self, budgets: [Amount], costs: [Amount]) -> List<Amount
 fn Joint.can_make_any(self, loops: (SumsId, SumsId), amounts: [Amount], edit memo: Memo) -> Bool {
   if amounts.is_empty() { return false }
   (head, tail) = (@heads.sums(loops.0), @tails.sums(loops.1))
-  edit search = memo.searches.get_or_insert_by(loops, () => Search { cone: @cone_of(head, tail) })
+  edit search =
+    memo.searches.get_or_insert_by(loops, () => PairSearch { cone: @cone_of(head, tail) })
 
   size_before = search.size()
   answer = amounts.any(amount => search.start_round(head, tail, amount))
@@ -99,11 +100,15 @@ fn Joint.cone_of(self, head: Sums, tail: Sums) -> Cone {
 
 // This halves an amount as Sums does, but each round takes off one leftover from each side. The
 // maps have the answer for each amount that either half of a round has been given.
-type Search { cone: Cone, on_head: Map<Amount, Bool> = Map(), on_tail: Map<Amount, Bool> = Map() }
+type PairSearch {
+  cone: Cone,
+  on_head: Map<Amount, Bool> = Map(),
+  on_tail: Map<Amount, Bool> = Map(),
+}
 
-fn Search.size(self) -> Int { @on_head.size + @on_tail.size }
+fn PairSearch.size(self) -> Int { @on_head.size + @on_tail.size }
 
-fn Search.start_round(edit self, head: Sums, tail: Sums, amount: Amount) -> Bool {
+fn PairSearch.start_round(edit self, head: Sums, tail: Sums, amount: Amount) -> Bool {
   if amount.is_zero() { return true }
   if not @cone.has(amount) { return false }
   if @on_head.get(amount) is some(known) { return known }
@@ -119,7 +124,7 @@ fn Search.start_round(edit self, head: Sums, tail: Sums, amount: Amount) -> Bool
   answer
 }
 
-fn Search.finish_round(edit self, head: Sums, tail: Sums, amount: Amount) -> Bool {
+fn PairSearch.finish_round(edit self, head: Sums, tail: Sums, amount: Amount) -> Bool {
   if not @cone.has(amount) { return false }
   if @on_tail.get(amount) is some(known) { return known }
 

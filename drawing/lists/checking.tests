@@ -13,13 +13,10 @@ fn checked(text: Str, target: Target) -> Text? {
   )
 
   frame = Frame.of(alphabet, [], []) else panic("there are no fixed parts")
-  row = text.chars.map(char => Proposed {
-    character: "{char}",
-    kind: char.utf8_size() - 1,
-    member: 0,
-  })
+  proposed =
+    text.chars.map(char => Proposed { character: "{char}", kind: char.utf8_size() - 1, member: 0 })
 
-  checked_text(Course { frame: Frozen.of(frame), target }, row)
+  checked_text(Course { frame: Frozen.of(frame), target }, proposed)
 }
 
 test "a row is checked against every count and the straddle" {

@@ -16,7 +16,7 @@ pub TooFewTexts is Shown {
 
 // A plan may need billions of draws to give an unlikely text, and may never give some. So the rest
 // of a list comes from stock once it has dropped more than this many repeats for each text.
-const patience = 4
+const most_repeats_per_text = 4
 
 pub fn draw(plan: Plan, count: Size, edit rng: Rng) -> List<Text> fails TooFewTexts {
   claim if succeeds { result.size == count }
@@ -34,7 +34,7 @@ pub fn draw(plan: Plan, count: Size, edit rng: Rng) -> List<Text> fails TooFewTe
 
   rng_at_start = rng
   var texts = Set<Text>(), repeats = 0, memo = Memo.new()
-  while texts.size < count and repeats <= patience * texts.size {
+  while texts.size < count and repeats <= most_repeats_per_text * texts.size {
     if texts.add(plan.draw_with(edit memo, edit rng)) { continue }
     repeats += 1
 

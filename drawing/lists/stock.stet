@@ -20,8 +20,9 @@ internal type Stock {
 // A long text seldom meets a node twice, so the answers are forgotten when they outgrow this.
 const most_moves = 200_000
 
-// How likely one of a node's parses is beside the others, and the latest of its picks.
-data Guess { odds: F64, latest: Int? }
+// How a walk came to one of a node's parses: how likely that parse is beside the others, and the
+// latest of its picks.
+data History { likelihood: F64, latest: Int? }
 
 // One character of a parse. `code` is the last of its code points that was read.
 data Pick { side: Side, kind: Int, member: Int, code: Int, earlier: Int? }
@@ -41,7 +42,7 @@ internal fn Stock.draw(edit self, edit memo: Memo, edit rng: Rng) -> Text {
   picks = @walk(edit memo, edit rng)
   @urn.finish()
   course = @tree.filler.course
-  row = picks.map(pick => {
+  proposed = picks.map(pick => {
     character = match course.frame.kinds[pick.kind].members[pick.member].run {
       :range(_, _) => "{char_at(pick.code)}"
       :cluster(text) => text
@@ -50,27 +51,32 @@ internal fn Stock.draw(edit self, edit memo: Memo, edit rng: Rng) -> Text {
     Proposed { character, kind: pick.kind, member: pick.member }
   })
 
-  checked_text(course, row) else panic("a stock's text meets its course")
+  checked_text(course, proposed) else panic("a stock's text meets its course")
 }
 
 // Goes from the root to a text that hasn't been drawn, and returns one parse of it.
 fn Stock.walk(edit self, edit memo: Memo, edit rng: Rng) -> List<Pick> {
   var node = @tree.root, picks = List<Pick>()
-  var guesses =
-    node.map(parse => Guess { odds: @tree.filler.course.weight_of(parse.position), latest: none })
+  var histories = node.map(parse => History {
+    likelihood: @tree.filler.course.weight_of(parse.position),
+    latest: none,
+  })
+
   loop {
     @learn(node, edit memo)
     branches = @branches.get(node) else panic("the node has just been learned")
-    var weights = branches.map(branch => odds_of(branch, guesses))
+    var weights = branches.map(branch => weight_of_branch(branch, histories))
     finished = node.find_where(parse => parse.is_finished())
-    if finished is some(at) { weights.push(guesses[at].odds) }
+    if finished is some(at) { weights.push(histories[at].likelihood) }
 
     choice = @urn.choose(weights, edit rng)
-    if finished is some(at) and choice == branches.size { return row_of(picks, guesses[at].latest) }
+    if finished is some(at) and choice == branches.size {
+      return picks_up_to(picks, histories[at].latest)
+    }
 
     branch = branches[choice]
     code = branch.codes.map(codes => codes.first + @urn.choose_below(codes.count(), edit rng))
-    (node, guesses) = follow(node, guesses, branch, code, edit picks)
+    (node, histories) = follow(node, histories, branch, code, edit picks)
   }
 }
 
@@ -86,22 +92,23 @@ fn Stock.learn(edit self, node: Node, edit memo: Memo) {
   @branches[node] = branches
 }
 
-fn odds_of(branch: Branch, guesses: [Guess]) -> F64 {
-  above_zero(branch.moves.sum(move => guesses[move.from].odds * move.chance))
+fn weight_of_branch(branch: Branch, histories: [History]) -> F64 {
+  above_zero(branch.moves.sum(move => histories[move.from].likelihood * move.chance))
 }
 
-// The next node, and a guess for each of its parses. Where parses meet, the first one's picks stay.
+// The next node, and a history for each of its parses. Where parses meet, the first one's picks
+// stay.
 fn follow(
   node: Node,
-  guesses: [Guess],
+  histories: [History],
   branch: Branch,
   code: Int?,
   edit picks: List<Pick>,
-) -> (Node, List<Guess>) {
-  total = odds_of(branch, guesses)
-  var next = Map<Parse, Guess>()
+) -> (Node, List<History>) {
+  total = weight_of_branch(branch, histories)
+  var next = Map<Parse, History>()
   for move in branch.moves {
-    var latest = guesses[move.from].latest
+    var latest = histories[move.from].latest
     if move.ends is some((kind, member)) and code is some(last) {
       picks.push(Pick {
         side: node[move.from].position.side,
@@ -114,15 +121,15 @@ fn follow(
       latest = picks.size - 1
     }
 
-    next.get_or_insert(move.to, Guess { odds: 0.0, latest }).odds += guesses[move.from].odds
-      * move.chance / total
+    edit history = next.get_or_insert(move.to, History { likelihood: 0.0, latest })
+    history.likelihood += histories[move.from].likelihood * move.chance / total
   }
 
   (next.keys(), next.values())
 }
 
 // The picks that lead to `last`, in the text's order.
-fn row_of(picks: [Pick], last: Int?) -> List<Pick> {
+fn picks_up_to(picks: [Pick], last: Int?) -> List<Pick> {
   var head = List<Pick>(), tail = List<Pick>(), latest = last
   while latest is some(at) {
     if picks[at].side is :head { head.push(picks[at]) } else { tail.push(picks[at]) }

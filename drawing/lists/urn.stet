@@ -4,40 +4,41 @@
 // The same earlier choices always have to be followed by the same weights.
 import random { Rng }
 
-// `nodes` is a tree of the sequences so far, with its root first. `steps` is the one being drawn.
-internal type Urn { nodes: List<Node>, steps: List<Step> }
+// `stems` is a tree of the sequences so far, with its root first. `steps` is the one being drawn.
+internal type Urn { stems: List<Stem>, steps: List<Step> }
 
-// `left` is the share of this subtree's weight that hasn't been drawn. It's 0 only if none is left.
-data Node { choice: Int, left: F64 = 1.0, first_child: Size? = none, next_sibling: Size? = none }
+// The start that some sequences share, which ends in `choice`. `left` is the share of their weight
+// that hasn't been drawn. It's 0 only if none is left.
+data Stem { choice: Int, left: F64 = 1.0, first_child: Size? = none, next_sibling: Size? = none }
 
-// `chance` is that of choosing `node` in a full urn, and `others` is what's left of its siblings.
-data Step { node: Size, chance: F64, others: F64 }
+// `chance` is that of choosing `stem` in a full urn, and `others` is what's left of its siblings.
+data Step { stem: Size, chance: F64, others: F64 }
 
 // A wide choice is made in rounds of at most this many options.
 internal const widest = 32
 
-internal fn Urn.new() -> Urn { Urn { nodes: [Node { choice: 0 }], steps: [] } }
+internal fn Urn.new() -> Urn { Urn { stems: [Stem { choice: 0 }], steps: [] } }
 
-internal fn Urn.is_empty(self) -> Bool { @nodes[0].left == 0.0 }
+internal fn Urn.is_empty(self) -> Bool { @stems[0].left == 0.0 }
 
 // Every option counts as possible, even if its weight has been rounded to 0.
 internal fn Urn.choose(edit self, weights: [F64], edit rng: Rng) -> Int {
   if weights.size == 1 { return 0 }
 
-  parent = @steps.last()?.node else 0
+  parent = @steps.last()?.stem else 0
   total = weights.sum(weight => above_zero(weight))
   var shares = weights.map(weight => above_zero(weight / total))
-  var child = @nodes[parent].first_child
+  var child = @stems[parent].first_child
   while child is some(at) {
-    node = @nodes[at]
-    shares[node.choice] = part_of(shares[node.choice], node.left)
-    child = node.next_sibling
+    stem = @stems[at]
+    shares[stem.choice] = part_of(shares[stem.choice], stem.left)
+    child = stem.next_sibling
   }
 
   choice = rng.weighted(shares) else panic("the urn isn't empty")
   shares[choice] = 0.0
-  node = @child_of(parent, choice)
-  @steps.push(Step { node, chance: above_zero(weights[choice] / total), others: shares.sum() })
+  stem = @child_of(parent, choice)
+  @steps.push(Step { stem, chance: above_zero(weights[choice] / total), others: shares.sum() })
   choice
 }
 
@@ -60,24 +61,24 @@ internal fn Urn.choose_below(edit self, count: Int, edit rng: Rng) -> Int {
 internal fn Urn.finish(edit self) {
   var left = 0.0
   while @steps.pop() is some(step) {
-    @nodes[step.node].left = left
+    @stems[step.stem].left = left
     left = step.others + part_of(step.chance, left)
   }
 
-  @nodes[0].left = left
+  @stems[0].left = left
 }
 
 // Adds the child if it's new.
 fn Urn.child_of(edit self, parent: Size, choice: Int) -> Size {
-  var child = @nodes[parent].first_child
+  var child = @stems[parent].first_child
   while child is some(at) {
-    if @nodes[at].choice == choice { return at }
-    child = @nodes[at].next_sibling
+    if @stems[at].choice == choice { return at }
+    child = @stems[at].next_sibling
   }
 
-  added = @nodes.size
-  @nodes.push(Node { choice, next_sibling: @nodes[parent].first_child })
-  @nodes[parent].first_child = added
+  added = @stems.size
+  @stems.push(Stem { choice, next_sibling: @stems[parent].first_child })
+  @stems[parent].first_child = added
   added
 }
 
