@@ -23,10 +23,8 @@ internal type Crossing {
     identical(across.course.frame, @trial.course.frame)
       and across.course.target == @remainder.target
   }
-
-// The drawn part meets the remainder's own target, or has one of its sizes. No text comes from two
-// ways, since each gives it a different count of bytes.
-internal type Way = plain | sized(Size)
+  // Only `across` can have a joint, so the fillers may share a memo.
+  claim @reach is :tail_only(_)
 
 // Returns none if the drawn part can have none of the remainder's sizes.
 internal fn Crossing.of(frame: Frozen<Frame>, remainder: Remainder) -> Crossing? {
@@ -43,37 +41,37 @@ internal fn Crossing.of(frame: Frozen<Frame>, remainder: Remainder) -> Crossing?
   Crossing { remainder, trial, across, reach: Frozen.of(reach) }
 }
 
-// Decides what goes across the boundary in one text. One of `ways` has to be open.
-internal fn Crossing.choose(self, edit rng: Rng, is_open: fn(Way) -> Bool) -> Way {
-  claim if result is :sized(size) { @remainder.sizes.has(size) }
+// Decides what goes across the boundary in one text. The target of one of `fillers` has to be open.
+internal fn Crossing.choose(self, edit rng: Rng, is_open: fn(Target) -> Bool) -> Filler {
+  claim identical(result.course.frame, @trial.course.frame)
+  claim result.course.target == @remainder.target
+    or any size in @remainder.sizes { result.course.target == @remainder.sized(size) }
 
   trial_size = @trial.draw_size(edit rng)
   is_past = @remainder.target.straddle is some(straddle) and straddle.boundary() < trial_size
-  if is_past and @across is not none and is_open(:plain) { return :plain }
+  if is_past and @across is some(across) and is_open(across.course.target) { return across }
 
-  nearest_first = @remainder.sizes.sorted_by(size => (size - trial_size).abs())
-  size = nearest_first.first_where(
-    each => is_open(:sized(each)) and @reach.can_meet(@remainder.sized(each))
-  ) else return :plain
-  :sized(size)
-}
-
-// Every way that has a text.
-internal fn Crossing.ways(self) -> List<Way> {
-  sizes = @remainder.sizes.filter(size => @reach.can_meet(@remainder.sized(size)))
-  var ways = sizes.map(size => Way.sized(size))
-  if @across is not none { ways.push(:plain) }
-  ways
-}
-
-internal fn Crossing.filler(self, way: Way) -> Filler {
-  claim identical(result.course.frame, @trial.course.frame)
-  claim result.course.target == match way {
-    :plain => @remainder.target
-    :sized(size) => @remainder.sized(size)
+  for size in @remainder.sizes.sorted_by(each => (each - trial_size).abs()) {
+    target = @remainder.sized(size)
+    if is_open(target) and @reach.can_meet(target) { return @filler_before_suffix(target) }
   }
 
-  :sized(size) = way else return @across else panic("a plain way has a filler")
-  course = Course { frame: @trial.course.frame, target: @remainder.sized(size) }
-  Filler { course, reach: @reach }
+  @across else panic("one of the fillers is open")
+}
+
+// Each of these has a text, and they all give the drawn part different counts of bytes.
+internal fn Crossing.fillers(self) -> List<Filler> {
+  var fillers = List<Filler>()
+  for size in @remainder.sizes {
+    target = @remainder.sized(size)
+    if @reach.can_meet(target) { fillers.push(@filler_before_suffix(target)) }
+  }
+
+  if @across is some(across) { fillers.push(across) }
+  fillers
+}
+
+// For a drawn part whose size puts the suffix across the boundary.
+fn Crossing.filler_before_suffix(self, target: Target) -> Filler {
+  Filler { course: Course { frame: @trial.course.frame, target }, reach: @reach }
 }

@@ -6,7 +6,7 @@ import ../alphabet/frame { Frame }
 import ../alphabet/row { Row, row_of }
 import ../solver/joint { Memo }
 import ./course { Course }
-import ./crossing { Crossing, Way }
+import ./crossing { Crossing }
 import ./filler { Filler }
 import ./promise { Reading, has_sizes, keeps_promise, reading_gives_sizes }
 import ./remainder { Remainder, completes, parts_add_up }
@@ -67,43 +67,32 @@ pub fn Plan.draw(self, edit rng: Rng) -> Text {
 }
 
 // Draws that share a memo give the same texts, sooner.
+//
+// A memo is for one joint, and only a filler whose target has a straddle has a joint. A plan has at
+// most one of those, so one memo may serve all of its fillers. It mustn't go to another plan.
 internal fn Plan.draw_with(self, edit memo: Memo, edit rng: Rng) -> Text {
   claim @is_met_by(result)
 
-  match @middle {
-    :filler(filler) => @whole_text(filler.course, filler.draw(edit memo, edit rng))
-    :crossing(crossing) => {
-      way = crossing.choose(edit rng, _ => true)
-      filler = crossing.filler(way)
-      @whole_text(filler.course, filler.draw(edit memo, edit rng))
-    }
-  }
+  filler = @choose(edit rng, _ => true)
+  @whole_text(filler.course, filler.draw(edit memo, edit rng))
 }
 
-// Every way that has a text.
-internal fn Plan.ways(self) -> List<Way> {
-  match @middle {
-    :filler(_) => [:plain]
-    :crossing(crossing) => crossing.ways()
-  }
-}
-
-// One of `ways` has to be open.
-internal fn Plan.choose(self, edit rng: Rng, is_open: fn(Way) -> Bool) -> Way {
-  claim @offers(result)
+// Picks the filler for one text. The target of one of `fillers` has to be open.
+internal fn Plan.choose(self, edit rng: Rng, is_open: fn(Target) -> Bool) -> Filler {
+  claim @is_completed_by(result.course)
 
   match @middle {
-    :filler(_) => :plain
+    :filler(filler) => filler
     :crossing(crossing) => crossing.choose(edit rng, is_open)
   }
 }
 
-internal fn Plan.filler(self, way: Way) -> Filler {
-  claim if @offers(way) { @is_completed_by(result.course) }
-
+// Each text's drawn part comes from just one of these. No two of their targets have the same
+// `bytes`.
+internal fn Plan.fillers(self) -> List<Filler> {
   match @middle {
-    :filler(filler) => filler
-    :crossing(crossing) => crossing.filler(way)
+    :filler(filler) => [filler]
+    :crossing(crossing) => crossing.fillers()
   }
 }
 
@@ -141,10 +130,6 @@ internal fn Plan.whole_text(self, course: Course, middle: Str) -> Text {
 // The rest is for proofs.
 
 pub spec fn Plan.is_met_by(self, text: Str) -> Bool { keeps_promise(text, @drawn_from(), @target) }
-
-internal spec fn Plan.offers(self, way: Way) -> Bool {
-  if @middle is :crossing(crossing) and way is :sized(size) { crossing.remainder.sizes.has(size) }
-}
 
 internal spec fn Plan.is_completed_by(self, course: Course) -> Bool {
   identical(course.frame, @middle.frame())

@@ -18,8 +18,10 @@ pub fn Joint.of(take heads: Endings, take tails: Endings) -> Joint {
 }
 
 // What one joint's earlier questions have worked out, since draws ask much the same ones. It saves
-// time, and changes no answer. There's a search for each pair of a head's loops and a tail's, and
-// `size` counts the answers here and in those.
+// time, and changes no answer, so long as no other joint is ever given it.
+//
+// There's a search for each pair of a head's loops and a tail's, and `size` counts the answers here
+// and in those.
 pub type Memo {
   answers: Map<(Int, Int, Amount), Bool> = Map(),
   searches: Map<(SumsId, SumsId), PairSearch> = Map(),

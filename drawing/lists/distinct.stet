@@ -1,7 +1,6 @@
 // Draws a list of different texts from a plan.
 import random { Rng }
 import ../../solver/joint { Memo }
-import ../crossing { Way }
 import ../plan { Plan }
 import ./stock { Stock }
 import ./tree { Tree }
@@ -57,12 +56,17 @@ fn fill_from_stock(plan: Plan, edit texts: Set<Text>, count: Size, edit memo: Me
   proved require texts.size <= count, every text in texts { plan.is_met_by(text) }
   claim texts.size == count and every text in texts { plan.is_met_by(text) }
 
-  var stocks = Map<Way, Stock>()
+  // Each filler has a stock, which is found by the bytes that its target asks for.
+  var stocks = Map<Size?, Stock>()
   while texts.size < count {
     invariant every _, stock in stocks { plan.is_completed_by(stock.tree.filler.course) }
 
-    way = plan.choose(edit rng, each => not (stocks.get(each) is some(stock) and stock.is_empty()))
-    edit stock = stocks.get_or_insert_by(way, () => Stock.of(plan.filler(way), edit memo))
+    filler = plan.choose(edit rng, target => {
+      not (stocks.get(target.bytes) is some(stock) and stock.is_empty())
+    })
+
+    bytes = filler.course.target.bytes
+    edit stock = stocks.get_or_insert_by(bytes, () => Stock.of(filler, edit memo))
     middle = stock.draw(edit memo, edit rng)
     _ = texts.add(plan.whole_text(stock.tree.filler.course, middle))
   }
@@ -71,8 +75,8 @@ fn fill_from_stock(plan: Plan, edit texts: Set<Text>, count: Size, edit memo: Me
 // How many texts meet the plan's target, or `limit` if there are more.
 fn count_up_to(plan: Plan, limit: Size, edit memo: Memo) -> Size {
   var total: Size = 0
-  for way in plan.ways() {
-    total += Tree.of(plan.filler(way), edit memo).count_up_to(limit - total, edit memo)
+  for filler in plan.fillers() {
+    total += Tree.of(filler, edit memo).count_up_to(limit - total, edit memo)
     if total == limit { break }
   }
 
