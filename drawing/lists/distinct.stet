@@ -32,18 +32,26 @@ pub fn draw(plan: Plan, count: Size, edit rng: Rng) -> List<Text> fails TooFewTe
   claim if fails { identical(rng, old rng) }
 
   rng_at_start = rng
-  var texts = Set<Text>(), repeats = 0, memo = Memo.new()
-  while texts.size < count and repeats <= most_repeats_per_text * texts.size {
-    if texts.add(plan.draw_with(edit memo, edit rng)) { continue }
-    repeats += 1
+  var texts = Set<Text>(), memo = Memo.new()
 
-    // Counting can be slow with a large alphabet, and a list with no repeat doesn't need it.
-    if repeats > 1 { continue }
-    available = count_up_to(plan, count, edit memo)
-    if available < count {
-      rng = rng_at_start
-      fail TooFewTexts { available }
-    }
+  // Draw up to the first repeat.
+  while texts.size < count {
+    if not texts.add(plan.draw_with(edit memo, edit rng)) { break }
+  }
+
+  if texts.size == count { return texts.keys() }
+
+  // Only now are the plan's texts counted, since that can be slow with a large alphabet.
+  available = count_up_to(plan, count, edit memo)
+  if available < count {
+    rng = rng_at_start
+    fail TooFewTexts { available }
+  }
+
+  // There are enough, so draw on until the list is full or is mostly repeats.
+  var repeats = 1
+  while texts.size < count and repeats <= most_repeats_per_text * texts.size {
+    if not texts.add(plan.draw_with(edit memo, edit rng)) { repeats += 1 }
   }
 
   fill_from_stock(plan, edit texts, count, edit memo, edit rng)
