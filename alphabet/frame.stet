@@ -7,8 +7,9 @@ import ./row { Row, row_of }
 import ./rules { Roles, no_character }
 
 // The lists have an entry for each kind. `may_follow[a][b]` and `may_precede[b][a]` both say that a
-// may come just before b. The last three fields are what the frame was made from, which only claims
-// read.
+// may come just before b, so that a draw in either direction reads a single list.
+//
+// The last three fields are what the frame was made from, which only claims read.
 pub type Frame {
   pub readonly kinds: List<Kind>,
   pub readonly may_be_first: List<Bool>,
@@ -24,6 +25,11 @@ pub type Frame {
   claim @may_follow.size == @kinds.size and every flags in @may_follow { flags.size == @kinds.size }
   claim every a, left in @kinds {
     every b, right in @kinds { @may_follow[a][b] == left.can_precede(right) }
+  }
+  claim @may_precede.size == @kinds.size
+    and every flags in @may_precede { flags.size == @kinds.size }
+  claim every a in 0..@kinds.size {
+    every b in 0..@kinds.size { @may_precede[b][a] == @may_follow[a][b] }
   }
   claim every kind in @kinds { @alphabet.vouches_for(kind) }
   claim every at, kind in @kinds {

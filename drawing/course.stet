@@ -63,17 +63,20 @@ internal fn Position.left_to_go(self) -> Int {
 internal fn Position.is_overspent(self) -> Bool { not Amount {}.fits_in(@budget) }
 
 internal fn Course.can_add(self, side: Side, latest: Int?, kind: Int) -> Bool {
-  neighbor = latest else return side is :head or @frame.may_be_first[kind]
-  match side {
-    :head => @frame.may_follow[kind][neighbor]
-    :tail => @frame.may_follow[neighbor][kind]
-  }
+  claim result
+    == if latest is some(neighbor) {
+      @may_add(side, neighbor, kind)
+    } else {
+      @may_stop(:head, kind)
+    }
+
+  @addable(side, latest)[kind]
 }
 
-// What `can_add` says of each kind. A head's position always has a latest kind.
-internal fn Course.addable(self, position: Position) -> [Bool] {
-  neighbor = position.latest else return @frame.may_be_first
-  match position.side {
+// Whether each kind may be drawn next. A head begins at its pivot, so it always has a latest kind.
+internal fn Course.addable(self, side: Side, latest: Int?) -> [Bool] {
+  neighbor = latest else return @frame.may_be_first
+  match side {
     :head => @frame.may_precede[neighbor]
     :tail => @frame.may_follow[neighbor]
   }
@@ -113,9 +116,11 @@ internal fn state_after(latest: Int?) -> Int {
 }
 
 fn Course.state(self, side: Side, latest: Int?) -> State {
+  // No head comes to this state. With every edge, it's usually pruned as another's equal.
+  is_unused = side is :head and latest is none
   var edges = List<Edge>()
   for kind in 0..@frame.kinds.size {
-    if not @can_add(side, latest, kind) { continue }
+    if not (is_unused or @can_add(side, latest, kind)) { continue }
     edges.push(Edge { cost: @cost(side, kind), to: state_after(kind) })
   }
 

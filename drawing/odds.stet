@@ -54,7 +54,7 @@ internal fn Odds.guess(edit self, position: Position, edit memo: Memo, edit rng:
   if @loaded_for != spot {
     @wheel.load(
       if is_late { lessons.late_weights } else { lessons.early_weights },
-      @course.addable(position),
+      @course.addable(position.side, position.latest),
     )
   }
 
