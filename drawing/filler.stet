@@ -14,7 +14,8 @@ import ./wheel { Wheel }
 // `reach` has to say that the course's target can be met.
 internal data Filler { course: Course, reach: Frozen<Reach> }
 
-// How many steps are guessed before the solver is asked about them.
+// How many steps are guessed before the solver is asked about them. A seed depends on this, since
+// the guesses that are thrown away use random numbers too.
 const sprint_length = 1024
 
 // Returns none if no row can meet the target.

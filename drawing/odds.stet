@@ -4,11 +4,13 @@
 // If a step fails between two states that can spend the same budgets, it fails for good. Whatever
 // might come before it later could have come after it now. Any other step may yet succeed, as with
 // a character that can only come last. So once it has failed, it's checked whenever it's guessed.
+//
+// A seed depends on every step here, apart from what the kept wheel is told.
 import random { Rng }
 import ../solver/joint { Memo }
 import ./course { Course, Position, Side }
+import ./kept_wheel { KeptWheel, Spot }
 import ./reach { Reach }
-import ./wheel { Wheel }
 
 // Checking all through a long text would take minutes. So a step that has failed `most_failures`
 // times is set aside until the last stretch, which has every step that leaves at most
@@ -17,8 +19,6 @@ const most_failures = 16
 const last_stretch = 64
 
 // States with the same stand-in share their lessons, and have the `fresh` ones until a step fails.
-//
-// The end of a text may take hundreds of guesses from one spot, so the wheel is kept between them.
 internal type Odds {
   course: read Course,
   reach: read Reach,
@@ -26,12 +26,8 @@ internal type Odds {
   fresh: Lessons,
   learned: Map<Int, Lessons> = Map(),
   largest_bytes: Int,
-  wheel: Wheel = Wheel.new(),
-  loaded_for: Spot? = none,
+  wheel: KeptWheel = KeptWheel.new(),
 }
-
-// All that a guess's weights depend on, until another step fails.
-data Spot { latest: Int?, is_late: Bool }
 
 // What has been learned in one state. Each list has an entry for each kind, and the late weights
 // are those of the last stretch.
@@ -48,28 +44,11 @@ internal fn Odds.new(course: Course, reach: Reach, side: Side) -> Odds {
 // Returns none if every kind that may come next fails or has been set aside, or if it finds that
 // `position` is already a dead end.
 internal fn Odds.guess(edit self, position: Position, edit memo: Memo, edit rng: Rng) -> Int? {
-  lessons = @learned.get(@reach.stand_in(@side, position.latest)) else @fresh
-  is_late = position.left_to_go() <= last_stretch + @largest_bytes
-  spot = Spot { latest: position.latest, is_late }
-  if @loaded_for != spot {
-    @wheel.load(
-      if is_late { lessons.late_weights } else { lessons.early_weights },
-      @course.addable(position.side, position.latest),
-    )
-  }
-
   var failed = List<Int>()
-  guess = @wheel.pick(edit rng, kind => {
-    is_taken =
-      lessons.failures[kind] == 0 or @reach.can_finish(@course.step(position, kind), edit memo)
-    if not is_taken { failed.push(kind) }
-    is_taken
-  })
-
-  @loaded_for = if failed.is_empty() { spot } else { none }
+  guess = @pick(position, edit failed, edit memo, edit rng)
 
   // Nothing is set aside in the last stretch, so there's no need to count.
-  if is_late or failed.is_empty() { return guess }
+  if failed.is_empty() or @is_late(position) { return guess }
 
   // Every step fails from a dead end, so that mustn't count against one.
   if not @reach.can_finish(position, edit memo) { return none }
@@ -77,18 +56,45 @@ internal fn Odds.guess(edit self, position: Position, edit memo: Memo, edit rng:
   guess
 }
 
+// Picks by weight, and learns nothing. A kind that has failed before is checked. If it fails again,
+// it's added to `failed`, and another random number picks among the rest.
+fn Odds.pick(
+  edit self,
+  position: Position,
+  edit failed: List<Int>,
+  edit memo: Memo,
+  edit rng: Rng,
+) -> Int? {
+  spot = Spot { latest: position.latest, is_late: @is_late(position) }
+  lessons = @learned.get(@reach.stand_in(@side, position.latest)) else @fresh
+  open = @course.addable(@side, position.latest)
+  @wheel.pick(spot, lessons.weights(spot.is_late), open, edit rng, kind => {
+    is_taken =
+      lessons.failures[kind] == 0 or @reach.can_finish(@course.step(position, kind), edit memo)
+    if not is_taken { failed.push(kind) }
+    is_taken
+  })
+}
+
+fn Odds.is_late(self, position: Position) -> Bool {
+  position.left_to_go() <= last_stretch + @largest_bytes
+}
+
 // What's learned in one state holds in every other that can spend the same budgets.
 internal fn Odds.note_failure(edit self, latest: Int?, kind: Int) {
   stand_in = @reach.stand_in(@side, latest)
   is_for_good = @reach.stand_in(@side, kind) == stand_in
-  edit lessons = @learned.get_or_insert_by(stand_in, () => @fresh)
-  lessons.failures[kind] += 1
-  if is_for_good or lessons.failures[kind] >= most_failures { lessons.early_weights[kind] = 0.0 }
-  if is_for_good { lessons.late_weights[kind] = 0.0 }
+  @learned.get_or_insert_by(stand_in, () => @fresh).add_failure(kind, is_for_good)
 
-  if is_for_good and @loaded_for is some(spot) and spot.latest == latest {
-    @wheel.remove(kind)
-  } else {
-    @loaded_for = none
-  }
+  if is_for_good { @wheel.remove(latest, kind) } else { @wheel.forget() }
+}
+
+fn Lessons.weights(self, is_late: Bool) -> [F64] {
+  if is_late { @late_weights } else { @early_weights }
+}
+
+fn Lessons.add_failure(edit self, kind: Int, is_for_good: Bool) {
+  @failures[kind] += 1
+  if is_for_good or @failures[kind] >= most_failures { @early_weights[kind] = 0.0 }
+  if is_for_good { @late_weights[kind] = 0.0 }
 }
