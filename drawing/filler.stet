@@ -171,10 +171,14 @@ fn Filler.sprint(
 // Picks by weight among the kinds after which the text can still finish on target.
 fn Filler.next_kind(self, position: Position, edit memo: Memo, edit rng: Rng) -> Int {
   var wheel = Wheel.of(@course.frame.kinds.map(kind => kind.weight))
-  wheel.pick(edit rng, kind => {
-    @course.can_add(position.side, position.latest, kind)
-      and @reach.can_finish(@course.step(position, kind), edit memo)
-  }) else panic("a draw always has a way to finish")
+  wheel.pick(edit rng, kind => @can_go_on(position, kind, edit memo))
+    else panic("a draw always has a way to finish")
+}
+
+// Whether this kind may be drawn next, and the text can still finish on target after it.
+internal fn Filler.can_go_on(self, position: Position, kind: Int, edit memo: Memo) -> Bool {
+  @course.can_add(position.side, position.latest, kind)
+    and @reach.can_finish(@course.step(position, kind), edit memo)
 }
 
 // The rest is for proofs.

@@ -41,6 +41,9 @@ internal data Branch { codes: Codes?, moves: List<Move> }
 // entries are drawn from among those that weigh `total`.
 data Reader { from: Int, parse: Parse, unread: Unread, total: F64 }
 
+// What a reader reads next. A symbol is a different choice with each overhang.
+data Choice { overhang: Int, symbol: Int }
+
 internal fn Tree.of(take filler: Filler, edit memo: Memo) -> Tree {
   course = filler.course
   lexicon = Lexicon.of(course.frame.kinds, from_anywhere: course.target.straddle is not none)
@@ -79,7 +82,7 @@ internal fn Tree.count_up_to(self, limit: Size, edit memo: Memo) -> Size {
       if not node.any(parse => parse.is_finished()) { total -= paths }
 
       // Narrowing would bring equal nodes to different depths, where they wouldn't be merged.
-      for branch in @branches_by(@readers(node, edit memo), 1) {
+      for branch in @reading_branches(@readers(node, edit memo)) {
         deeper.get_or_insert(branch.next(), 0) += paths * branch.count()
         total += paths * branch.count()
       }
@@ -93,50 +96,67 @@ internal fn Tree.count_up_to(self, limit: Size, edit memo: Memo) -> Size {
   Size(min(total, limit))
 }
 
-// There are at most `widest`. If more symbols than that may come next, they're narrowed down first.
+// There are at most `widest`. If more choices than that may come next, they're narrowed down first.
 internal fn Tree.branches(self, node: Node, widest: Int, edit memo: Memo) -> List<Branch> {
   readers = @readers(node, edit memo)
-  if readers.sum(reader => reader.unread.end - reader.unread.start) <= widest {
-    return @branches_by(readers, 1)
+  width = @narrowing_width(readers, widest) else return @reading_branches(readers)
+  @narrowing_branches(readers, width)
+}
+
+// Has a branch for each choice, which reads its symbol.
+fn Tree.reading_branches(self, readers: [Reader]) -> List<Branch> {
+  var moves = Map<Choice, List<Move>>()
+  for reader in readers {
+    for (symbol, part) in @lexicon.parts(reader.unread, each => each) {
+      moves.get_or_insert(reader.choice(symbol), []).push(@read(reader, part))
+    }
   }
+
+  moves.map((choice, own) => Branch { codes: @lexicon.codes(choice.symbol), moves: own })
+}
+
+// Has a branch for each `width` ranks, which reads nothing and keeps only their choices.
+fn Tree.narrowing_branches(self, readers: [Reader], width: Int) -> List<Branch> {
+  var moves = Map<Int, List<Move>>()
+  for reader in readers {
+    parts = @lexicon.parts(reader.unread, symbol => @rank(reader.choice(symbol)) / width)
+    for (group, part) in parts {
+      to = Parse { ..reader.parse, unread: part }
+      move = Move { from: reader.from, to, chance: @chance(reader, part) }
+      moves.get_or_insert(group, []).push(move)
+    }
+  }
+
+  moves.map((_, own) => Branch { codes: none, moves: own })
+}
+
+// How many ranks have to share a branch, for there to be at most `widest`. Returns none if each
+// choice can have its own.
+fn Tree.narrowing_width(self, readers: [Reader], widest: Int) -> Int? {
+  if readers.sum(reader => reader.unread.end - reader.unread.start) <= widest { return none }
 
   var low = Int.max_value(), high = 0
   for reader in readers {
     (first, last) = @lexicon.next_symbols(reader.unread)
-    (low, high) = (min(low, @key(reader, first)), max(high, @key(reader, last)))
+    (low, high) = (min(low, @rank(reader.choice(first))), max(high, @rank(reader.choice(last))))
   }
 
-  var width = 1
+  if high - low < widest { return none }
+
+  var width = 2
   while high / width - low / width >= widest { width *= 2 }
-  @branches_by(readers, width)
+  width
 }
 
-// A symbol is a different choice with each overhang.
-fn Tree.key(self, reader: Reader, symbol: Int) -> Int {
-  reader.parse.overhang * @lexicon.symbol_count() + symbol
+fn Reader.choice(self, symbol: Int) -> Choice { Choice { overhang: @parse.overhang, symbol } }
+
+// A choice's place among all choices, in order of overhang and then of symbol.
+fn Tree.rank(self, choice: Choice) -> Int {
+  choice.overhang * @lexicon.symbol_count() + choice.symbol
 }
 
-// Has a branch for each `width` keys. It reads its symbol if that's 1, and otherwise narrows.
-fn Tree.branches_by(self, readers: [Reader], width: Int) -> List<Branch> {
-  var moves = Map<Int, List<Move>>()
-  for reader in readers {
-    for (group, part) in @lexicon.parts(reader.unread, symbol => @key(reader, symbol) / width) {
-      (from, chance) = (reader.from, @lexicon.weight(part) / reader.total)
-      moves.get_or_insert(group, []).push(
-        if width == 1 {
-          @read(reader, part, chance)
-        } else {
-          Move { from, to: Parse { ..reader.parse, unread: part }, chance }
-        }
-      )
-    }
-  }
-
-  moves.map((group, own) => Branch {
-    codes: if width == 1 { @lexicon.codes(group % @lexicon.symbol_count()) } else { none },
-    moves: own,
-  })
-}
+// The chance that the reader's character is one of `part`.
+fn Tree.chance(self, reader: Reader, part: Unread) -> F64 { @lexicon.weight(part) / reader.total }
 
 fn Tree.readers(self, node: Node, edit memo: Memo) -> List<Reader> {
   var readers = List<Reader>()
@@ -154,22 +174,26 @@ fn Tree.readers(self, node: Node, edit memo: Memo) -> List<Reader> {
 // One for each kind that may come next. The head is read backward.
 fn Tree.new_readers(self, from: Int, parse: Parse, edit memo: Memo) -> List<Reader> {
   (course, position) = (@filler.course, parse.position)
-  var readers = List<Reader>(), total = 0.0
-  for at, kind in course.frame.kinds {
-    if not course.can_add(position.side, position.latest, at) { continue }
-    stepped = Parse { ..parse, position: course.step(position, at) }
-    if not @filler.reach.can_finish(stepped.position, edit memo) { continue }
-    unread = @lexicon.all_of(at, if position.side is :head { kind.seams.size } else { 0 })
-    readers.push(Reader { from, parse: stepped, unread, total: 0.0 })
-    total += kind.weight
+  kinds = @next_kinds(position, edit memo)
+  total = kinds.sum(kind => course.frame.kinds[kind].weight)
+  kinds.map(kind => {
+    first = if position.side is :head { course.frame.kinds[kind].seams.size } else { 0 }
+    stepped = Parse { ..parse, position: course.step(position, kind) }
+    Reader { from, parse: stepped, unread: @lexicon.all_of(kind, first), total }
+  })
+}
+
+fn Tree.next_kinds(self, position: Position, edit memo: Memo) -> List<Int> {
+  var kinds = List<Int>()
+  for kind in 0..@filler.course.frame.kinds.size {
+    if @filler.can_go_on(position, kind, edit memo) { kinds.push(kind) }
   }
 
-  for edit reader in readers { reader.total = total }
-  readers
+  kinds
 }
 
 // Reads one code point, in which all of `part` agree.
-fn Tree.read(self, reader: Reader, part: Unread, chance: F64) -> Move {
+fn Tree.read(self, reader: Reader, part: Unread) -> Move {
   (position, rest) = (reader.parse.position, @lexicon.after(part))
   var to = Parse { position, unread: rest, past_boundary: reader.parse.past_boundary }
 
@@ -183,5 +207,5 @@ fn Tree.read(self, reader: Reader, part: Unread, chance: F64) -> Move {
   }
 
   ends = if rest is none { some((part.kind, @lexicon.member(part))) } else { none }
-  Move { from: reader.from, to, chance, ends }
+  Move { from: reader.from, to, chance: @chance(reader, part), ends }
 }
