@@ -12,16 +12,15 @@ internal type KeptWheel { wheel: Wheel = Wheel.new(), loaded_for: Spot? = none }
 
 internal fn KeptWheel.new() -> KeptWheel { KeptWheel {} }
 
-// Picks as `Wheel.pick` does. `weights` and `open` are those of the spot.
+// Picks as `Wheel.pick` does. `load` gives a wheel the spot's weights.
 internal fn KeptWheel.pick(
   edit self,
   spot: Spot,
-  weights: [F64],
-  open: [Bool],
+  load: fn(edit Wheel),
   edit rng: Rng,
   can_finish: fn(Int) -> Bool,
 ) -> Int? {
-  if @loaded_for != spot { @wheel.load(weights, open) }
+  if @loaded_for != spot { load(edit @wheel) }
 
   var is_whole = true
   choice = @wheel.pick(edit rng, kind => {

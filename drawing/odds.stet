@@ -67,13 +67,17 @@ fn Odds.pick(
 ) -> Int? {
   spot = Spot { latest: position.latest, is_late: @is_late(position) }
   lessons = @learned.get(@reach.stand_in(@side, position.latest)) else @fresh
-  open = @course.addable(@side, position.latest)
-  @wheel.pick(spot, lessons.weights(spot.is_late), open, edit rng, kind => {
-    is_taken =
-      lessons.failures[kind] == 0 or @reach.can_finish(@course.step(position, kind), edit memo)
-    if not is_taken { failed.push(kind) }
-    is_taken
-  })
+  @wheel.pick(
+    spot,
+    (edit wheel) => wheel.load(lessons.weights(spot.is_late), @course.addable(@side, spot.latest)),
+    edit rng,
+    kind => {
+      is_taken =
+        lessons.failures[kind] == 0 or @reach.can_finish(@course.step(position, kind), edit memo)
+      if not is_taken { failed.push(kind) }
+      is_taken
+    },
+  )
 }
 
 fn Odds.is_late(self, position: Position) -> Bool {
