@@ -1,4 +1,5 @@
-// Works out which mixtures can finish on a target, and draws among them.
+// Works out which mixtures can finish on a target, and draws among them. ARCHITECTURE.md says how a
+// plan's parts fit together.
 import random { Rng }
 import ../alphabet/alphabet { Alphabet }
 import ../alphabet/fixed { characters_in }
