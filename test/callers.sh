@@ -44,6 +44,17 @@ release "$single
 $planned
 $list" 3
 
+# Prints the first block of README.md that's in this language.
+readme_block() {
+  awk -v fence="\`\`\`$1" 'inside && /^```/ { exit } inside; $0 == fence { inside = 1 }' \
+    "$package/README.md"
+}
+
+# README.md's first example runs as it's shown.
+readme_block stet > src/main.stet
+printed=$(stet run)
+test "$printed" = "$(readme_block text)"
+
 # A caller's own claims can rest on each clause of a text's promise, whichever call drew the text.
 cat > src/main.stet <<'END'
 import random { Rng }
