@@ -122,6 +122,7 @@ internal fn Plan.whole_text(self, course: Course, middle: Str) -> Text {
   prove every reading: Reading {
     if reading.is_valid(text, frame.alphabet, target) { has_sizes(text, target) }
   } by {
+    // The counts and the straddle of a row are those of its text.
     reading_gives_sizes(reading, text, frame.alphabet, target)
   }
 
